@@ -1,0 +1,15 @@
+# Notes
+
+## Open questions
+- **What counts as a space or a line ending?** SPEC.md only says that words are "separated by spaces". Any run of spaces separates words, spaces at either end of a line are ignored, and a line with nothing else is blank. A tab is not a space, so it makes the line malformed. A line ends with LF or CR LF, and the last needs neither.
+
+## Rules that must always hold
+1. A spooler asks for a print only when it has permission, takes over a job that nobody had permission for, gets a new job while active, or is told to by the operator. A job whose outcome is unknown is queried or held (P1).
+2. No job is forgotten, and a finished job stays finished (P2).
+3. An event that's answered `down` or `refused` has no effect (P3).
+4. Whatever the network does and whoever crashes, no cheque is printed twice unless an operator released it: each release allows one more copy (P4).
+5. The standby knows every job that the primary has taken beyond `copying` (P5).
+6. A bad line stops the run, isn't applied, and loses none of the earlier output.
+
+## Other rules
+- A message number may have leading zeros, so `deliver 007` delivers message 7. `deliver 0` is `missing`, and not `malformed`.
