@@ -1,0 +1,40 @@
+// The nodes, and the messages that they exchange.
+
+const max_job_size = 32
+
+pub type Job = Text where is_job_name(it)
+
+fn is_job_name(name: Str) -> Bool {
+  1 <= name.size <= max_job_size and name.bytes.all(byte => byte is 'a'..='z' | '0'..='9' | '-')
+}
+
+pub table Node | label: Str {
+  a            | "A"
+  b            | "B"
+  p            | "P"
+}
+
+// What a message says about its job.
+pub table Kind | label: Str {
+  copy         | "COPY"
+  stored       | "STORED"
+  claim        | "CLAIM"
+  grant        | "GRANT"
+  moved        | "MOVED"
+  print        | "PRINT"
+  query        | "QUERY"
+  done         | "DONE"
+  unseen       | "UNSEEN"
+}
+
+pub type Message = beat | about(Kind, Job)
+
+pub data Send { to: Node, message: Message }
+
+expect Job.of("cheque-42") is not none
+expect Job.of("x".repeat(32)) is not none
+expect Job.of("x".repeat(33)) is none
+
+test "a job name is made of lower-case letters, digits and hyphens" {
+  expect Job.of(each("", "A", "a b", "a_b", "é", "`", "\{", "/", ":")) is none
+}
