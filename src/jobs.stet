@@ -1,0 +1,51 @@
+// One spooler's jobs.
+import ./protocol { Job }
+
+// A job is pending while its spooler's next sweep (a tick, or the takeover) has work to do for it.
+pub table State | is_pending: Bool {
+  copying       | true
+  claiming      | true
+  queued        | true
+  granted       | true
+  sent          | true
+  held          | false
+  moved         | false
+  done          | false
+}
+
+// Jobs are never removed, so the pending ones are also kept apart. That way a tick doesn't get
+// slower as finished jobs pile up.
+pub type Jobs { states: Map<Job, State> = Map(), pending: Set<Job> = Set() }
+
+pub fn Jobs.new() -> Jobs { Jobs {} }
+
+pub fn Jobs.state(self, job: Job) -> State? { @states.get(job) }
+
+pub fn Jobs.set(edit self, job: Job, state: State) {
+  @states[job] = state
+  if state.is_pending { @pending.add(job) } else { @pending.swap_remove(job) }
+}
+
+pub fn Jobs.pending_in_order(self) -> List<Job> { @pending.keys().sorted() }
+
+pub fn Jobs.in_order(self) -> List<(Job, State)> {
+  @states.keys().sorted().map(job => (job, @states[job]))
+}
+
+test "jobs are listed in byte order of name" {
+  var jobs = Jobs()
+  for job in ["b", "a0", "a", "9", "10", "a-"] { jobs.set(job, :sent) }
+  expect jobs.pending_in_order() == ["10", "9", "a", "a-", "a0", "b"]
+  expect jobs.in_order().map(((job, _)) => job) == jobs.pending_in_order()
+}
+
+test "a job leaves the pending list when it's held, and returns when it's sent again" {
+  var jobs = Jobs()
+  jobs.set("j", :sent)
+  jobs.set("j", :held)
+  expect jobs.state("j") == :held
+  expect jobs.pending_in_order().is_empty()
+
+  jobs.set("j", :sent)
+  expect jobs.pending_in_order() == ["j"]
+}
