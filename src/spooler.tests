@@ -1,0 +1,78 @@
+fn from(node: Node, kind: Kind, job: Job = "j") -> Event { :receive(node, :about(kind, job)) }
+
+// Returns the spooler with the job j in the given state.
+fn Spooler.holding(take self, state: State) -> Spooler {
+  @jobs.set("j", state)
+  self
+}
+
+// The outcome of an event that leaves j in this state, and sends one message about it.
+fn sending(state: State, to: Node, kind: Kind) -> Outcome {
+  Outcome { answer: :state(state), sends: [send(to, kind, "j")] }
+}
+
+fn silent(state: State) -> Outcome { Outcome { answer: :state(state) } }
+
+test "A prints a job once B has stored and granted it" {
+  var a = Spooler.primary()
+  expect a.step(:submit("j")) == sending(:copying, :b, :copy)
+  expect a.step(:submit("j")) == silent(:copying)
+  expect a.step(from(:b, :grant)) == silent(:copying)
+  expect a.step(from(:b, :stored)) == sending(:claiming, :b, :claim)
+  expect a.step(from(:b, :grant)) == sending(:sent, :p, :print)
+  expect a.step(from(:b, :grant)) == silent(:sent)
+  expect a.step(from(:p, :done)) == sending(:done, :b, :done)
+  expect a.step(from(:p, :done)) == silent(:done)
+}
+
+test "standby B stores and grants, and replies again to a repeated message" {
+  var b = Spooler.standby()
+  expect b.step(:submit("j")) == Outcome { answer: :role(:standby) }
+  expect b.step(from(:a, :claim)) == Outcome { answer: :unknown_job }
+  expect b.step(from(:a, :copy)) == sending(:queued, :a, :stored)
+  expect b.step(from(:a, :claim)) == sending(:granted, :a, :grant)
+  expect b.step(from(:a, :claim)) == sending(:granted, :a, :grant)
+  expect b.step(from(:a, :done)) == silent(:done)
+  expect b.step(from(:a, :copy)) == sending(:done, :a, :stored)
+  expect b.step(from(:a, :claim)) == silent(:done)
+}
+
+test "a job that the printer hasn't seen is held until it's released" {
+  var a = Spooler.primary().holding(:sent)
+  expect a.step(:release(each("j", "other"))) == Outcome { answer: :refused }
+  expect a.step(from(:p, :unseen)) == silent(:held)
+  expect a.step(:release("j")) == sending(:sent, :p, :print)
+}
+
+test "A gives up a moved job only if it hasn't sent it" {
+  var unsent = Spooler.primary().holding(each(:copying, :claiming))
+  expect unsent.step(from(:b, :moved)) == silent(:moved)
+  expect unsent.step(from(:b, :grant)) == silent(:moved)
+
+  var sent = Spooler.primary().holding(:sent)
+  expect sent.step(from(:b, :moved)) == silent(:sent)
+}
+
+test "A's tick sends a beat, and then retries its jobs in order" {
+  var a = Spooler.primary()
+  for state in [State.sent, :moved, :held, :done, :copying, :claiming] {
+    a.jobs.set(state.name, state)
+  }
+
+  expect a.step(:tick).sends == [
+    Send { to: :b, message: :beat },
+    send(:b, :claim, "claiming"),
+    send(:b, :copy, "copying"),
+    send(:p, :query, "sent"),
+  ]
+}
+
+test "a crashed spooler does nothing, and keeps its jobs" {
+  var a = Spooler.primary().holding(:held)
+  expect a.step(:crash) == Outcome { answer: :ok }
+  expect a.step(each(:submit("k"), :release("j"), :tick, from(:p, :done)))
+    == Outcome { answer: :down }
+  expect a.step(:crash) == Outcome { answer: :ok }
+  expect a.step(:restart) == Outcome { answer: :ok }
+  expect a == Spooler.primary().holding(:held)
+}
