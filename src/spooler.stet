@@ -2,7 +2,12 @@
 import ./jobs { Jobs, State }
 import ./protocol { Job, Kind, Message, Node, Send }
 
-pub type Role = primary | standby
+// The standby takes over on this many ticks without a message from A.
+const takeover_silence = 3
+
+type Silence = Int where 0 <= it < takeover_silence
+
+pub type Role = primary | standby | active
 
 pub type Event = submit(Job) | release(Job) | tick | crash | restart | receive(from: Node, Message)
 
@@ -19,6 +24,7 @@ pub data Outcome { answer: Answer, sends: List<Send> = [] }
 pub type Spooler {
   pub readonly role: Role,
   pub readonly is_up: Bool = true,
+  pub readonly silence: Silence = 0,
   pub readonly jobs: Jobs = Jobs(),
 }
 
@@ -33,13 +39,14 @@ pub fn Spooler.step(edit self, event: Event) -> Outcome {
     }
     :restart => {
       @is_up = true
+      @silence = 0
       Outcome { answer: :ok }
     }
     _ if not @is_up => Outcome { answer: :down }
     :submit(job) => @submit(job)
     :release(job) => @release(job)
     :tick => @tick()
-    :receive(_, message) => @receive(message)
+    :receive(from, message) => @receive(from, message)
   }
 }
 
@@ -58,8 +65,18 @@ fn Spooler.answer_for(self, job: Job) -> Answer {
 // R2
 fn Spooler.submit(edit self, job: Job) -> Outcome {
   if @role == :standby { return Outcome { answer: :role(:standby) } }
-  if @jobs.state(job) is some(state) { return Outcome { answer: :state(state) } }
-  Outcome { answer: :state(:copying), sends: @advance(job, :copying, :b, :copy) }
+  sends = @accept(job)
+  Outcome { answer: @answer_for(job), sends }
+}
+
+// Starts a new job at A, or at active B, which has no standby to ask.
+fn Spooler.accept(edit self, job: Job) -> List<Send> {
+  if @jobs.state(job) is not none { return [] }
+  if @role == :primary {
+    @advance(job, :copying, :b, :copy)
+  } else {
+    @advance(job, :sent, :p, :print)
+  }
 }
 
 // R10
@@ -71,7 +88,8 @@ fn Spooler.release(edit self, job: Job) -> Outcome {
 fn Spooler.tick(edit self) -> Outcome {
   sends: List<Send> = match @role {
     :primary => [Send { to: :b, message: :beat }] + @retries()
-    :standby => []
+    :standby => @count_silence()
+    :active => @retries()
   }
 
   Outcome { answer: :role(@role), sends }
@@ -80,14 +98,39 @@ fn Spooler.tick(edit self) -> Outcome {
 // R7. A job that's `sent` is only asked about, since its PRINT may still arrive.
 fn Spooler.retries(self) -> List<Send> {
   @jobs.pending_in_order().filter_map(job => match @jobs.state(job) {
-    :copying => send(:b, :copy, job)
-    :claiming => send(:b, :claim, job)
+    :copying if @role == :primary => send(:b, :copy, job)
+    :claiming if @role == :primary => send(:b, :claim, job)
     :sent => send(:p, :query, job)
     else => none
   })
 }
 
-fn Spooler.receive(edit self, message: Message) -> Outcome {
+// R8
+fn Spooler.count_silence(edit self) -> List<Send> {
+  if @silence + 1 == takeover_silence { return @take_over() }
+  @silence += 1
+  []
+}
+
+// A may have printed a job that was granted, so only one that wasn't is safe to print.
+fn Spooler.take_over(edit self) -> List<Send> {
+  @role = :active
+  var sends = List<Send>()
+  for job in @jobs.pending_in_order() {
+    kind: Kind = match @jobs.state(job) {
+      :queued => :print
+      :granted => :query
+      else => continue
+    }
+
+    sends.append(@advance(job, :sent, :p, kind))
+  }
+
+  sends
+}
+
+fn Spooler.receive(edit self, from: Node, message: Message) -> Outcome {
+  if from == :a { @silence = 0 }
   :about(kind, job) = message else return Outcome { answer: :ok }
   sends = @react(kind, job)
   Outcome { answer: @answer_for(job), sends }
@@ -118,6 +161,9 @@ fn Spooler.react(edit self, kind: Kind, job: Job) -> List<Send> {
       @jobs.set(job, :held)
       []
     }
+
+    // R9
+    (:active, :copy | :claim, _) => @accept(job) + [send(:a, :moved, job)]
 
     // R12
     else => []

@@ -76,3 +76,47 @@ test "a crashed spooler does nothing, and keeps its jobs" {
   expect a.step(:restart) == Outcome { answer: :ok }
   expect a == Spooler.primary().holding(:held)
 }
+
+fn Spooler.tick_twice(edit self) {
+  for _ in 0..2 { expect @step(:tick) == Outcome { answer: :role(:standby) } }
+}
+
+test "on its third silent tick B prints what's queued, and asks about what's granted" {
+  var b = Spooler.standby()
+  for (job, state) in [("d", State.queued), ("c", :done), ("b", :granted), ("a", :queued)] {
+    b.jobs.set(job, state)
+  }
+
+  b.tick_twice()
+  expect b.step(:tick) == Outcome {
+    answer: :role(:active),
+    sends: [send(:p, :print, "a"), send(:p, :query, "b"), send(:p, :print, "d")],
+  }
+
+  expect b.step(:tick).sends
+    == [send(:p, :query, "a"), send(:p, :query, "b"), send(:p, :query, "d")]
+}
+
+test "a restart, or any message from A, starts the count of silence again" {
+  var b = Spooler.standby()
+  b.tick_twice()
+  _ = b.step(each(:restart, :receive(:a, :beat), from(:a, :copy), from(:a, :done)))
+  b.tick_twice()
+  expect b.step(:tick).answer == :role(:active)
+}
+
+test "B stays active after it hears from A, or crashes" {
+  var b = Spooler { role: :active }
+  for event in [Event.receive(:a, :beat), :crash, :restart] { _ = b.step(event) }
+  expect b.step(:tick) == Outcome { answer: :role(:active) }
+}
+
+test "active B prints a new job itself, and tells A that it has moved" {
+  var b = Spooler { role: :active }
+  message = from(:a, each(:copy, :claim))
+  expect b.step(message).sends == [send(:p, :print, "j"), send(:a, :moved, "j")]
+  expect b.step(message) == sending(:sent, :a, :moved)
+  expect b.step(:submit("j")) == silent(:sent)
+  expect b.step(:submit("k")).sends == [send(:p, :print, "k")]
+  expect b.step(from(:p, :done)) == silent(:done)
+}
