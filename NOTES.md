@@ -13,3 +13,5 @@
 
 ## Other rules
 - A message number may have leading zeros, so `deliver 007` delivers message 7. `deliver 0` is `missing`, and not `malformed`.
+- A byte-order mark at the start of the input is ignored, and so are any command-line arguments.
+- If standard input can't be read, the run stops with a message and exit code 3.
