@@ -1,5 +1,7 @@
 // These tests run the real main on a simulated machine.
+import random
 import server/scenarios { CommandResult, run_command }
+import ./model { Model }
 
 fn expect_run(input: Str, expected: CommandResult) {
   scenarios.run(main, autostart: false, () => { expect run_command("", input: input) == expected })
@@ -148,4 +150,35 @@ test "a line is checked even if its node is down" with scenarios {
 test "the input may be empty, use CR LF or lack its last line ending" with scenarios {
   expect_run("", CommandResult {})
   expect_run("show A\r\n\r\nshow B", CommandResult { stdout: "primary\nstandby\n" })
+}
+
+// Most events deliver a recent message, so that jobs get far before B takes over. The few names
+// differ in length, and arrive out of byte order.
+fn random_line(edit rng: random.Rng, message_count: Int) -> Text {
+  node = ["A", "B"][rng.below(2)]
+  job = ["b", "a-1", "a", "10", "9"][rng.below(5)]
+  match rng.below(40) {
+    0..=3 => "submit {node} {job}"
+    4..=8 => "release {node} {job}"
+    9..=10 => "tick A"
+    11..=14 => "tick B"
+    15 => "crash {node}"
+    16..=18 => "restart {node}"
+    19 => "show {node}"
+    20 => "show P"
+    _ if message_count == 0 => "submit A {job}"
+    21..=24 => "deliver {1 + rng.below(message_count)}"
+    else => "deliver {message_count - rng.below(min(message_count, 3))}"
+  }
+}
+
+test "a long random run prints what the model does" (seed: u32) with scenarios {
+  var rng = random.new(seed), expected = Model(), input = "", stdout = ""
+  for _ in 0..300 {
+    line = random_line(edit rng, expected.message_count())
+    input.add("{line}\n")
+    stdout.add("{expected.run(line)}\n")
+  }
+
+  expect_run(input, CommandResult { stdout })
 }
