@@ -1,0 +1,32 @@
+#!/bin/sh
+# Runs large inputs through the built program. Work that grew with the square of their size would
+# run into the timeout.
+set -eu
+
+jobs=200000
+
+expect_equal() {
+  [ "$1" = "$2" ] || { echo "expected '$2', but got '$1'"; exit 1; }
+}
+
+# A prints every job, and ticks after each. A job and its tick take eight messages.
+awk -v jobs=$jobs 'BEGIN {
+  for (job = 0; job < jobs; job++) {
+    print "submit A job-" job
+    for (message = 1; message <= 7; message++) print "deliver " (8 * job + message)
+    print "tick A"
+  }
+  print "show P"
+}' > in
+timeout 60 "$PROGRAM" < in > out
+expect_equal "$(tail -n 2 out | head -n 1)" "primary | $((8 * jobs)) A>B BEAT"
+expect_equal "$(tail -n 1 out | tr ' ' '\n' | grep -c '=1$')" $jobs
+
+# B takes over every job at once, and prints them in byte order.
+awk -v jobs=$jobs 'BEGIN {
+  for (job = 0; job < jobs; job++) print "submit A job-" job "\ndeliver " (2 * job + 1)
+  print "tick B\ntick B\ntick B"
+}' > in
+timeout 60 "$PROGRAM" < in > out
+tail -n 1 out | tr '|' '\n' | awk '$3 == "PRINT" { print $4 }' > printed
+awk '$1 == "submit" { print $3 }' in | LC_ALL=C sort | cmp - printed
