@@ -16,17 +16,33 @@ pub table State | is_pending: Bool {
 // Jobs are never removed, so the pending ones are also kept apart. That way a tick doesn't get
 // slower as finished jobs pile up.
 pub type Jobs { states: Map<Job, State> = Map(), pending: Set<Job> = Set() }
+  claim every job: Job {
+    @pending.has(job) == (@states.get(job) is some(state) and state.is_pending)
+  }
 
 pub fn Jobs.new() -> Jobs { Jobs {} }
 
 pub fn Jobs.state(self, job: Job) -> State? { @states.get(job) }
 
 pub fn Jobs.set(edit self, job: Job, state: State) {
+  claim @state(job) == state
+  claim every other: Job { other == job or @state(other) == (old self).state(other) }
+
   @states[job] = state
   if state.is_pending { @pending.add(job) } else { @pending.swap_remove(job) }
 }
 
-pub fn Jobs.pending_in_order(self) -> List<Job> { @pending.keys().sorted() }
+pub fn Jobs.pending_in_order(self) -> List<Job> {
+  claim every job: Job {
+    result.has(job) == (@state(job) is some(state) and state.is_pending)
+  }
+
+  claim every i in 0..result.size {
+    every j in 0..i { result[j] != result[i] }
+  }
+
+  @pending.keys().sorted()
+}
 
 pub fn Jobs.in_order(self) -> List<(Job, State)> {
   @states.keys().sorted().map(job => (job, @states[job]))

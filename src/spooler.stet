@@ -32,6 +32,14 @@ pub fn Spooler.primary() -> Spooler { Spooler { role: :primary } }
 pub fn Spooler.standby() -> Spooler { Spooler { role: :standby } }
 
 pub fn Spooler.step(edit self, event: Event) -> Outcome {
+  // P2
+  claim every job: Job { keeps((old self).jobs.state(job), @jobs.state(job)) }
+
+  // P3
+  claim if result.answer is :down | :refused {
+    identical(self, old self) and result.sends.is_empty()
+  }
+
   match event {
     :crash => {
       @is_up = false
@@ -47,6 +55,15 @@ pub fn Spooler.step(edit self, event: Event) -> Outcome {
     :release(job) => @release(job)
     :tick => @tick()
     :receive(from, message) => @receive(from, message)
+  }
+}
+
+// A known job stays known, and a finished one stays finished.
+spec fn keeps(before: State?, after: State?) -> Bool {
+  match before {
+    none => true
+    :done => after == :done
+    else => after is not none
   }
 }
 
