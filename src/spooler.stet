@@ -32,6 +32,27 @@ pub fn Spooler.primary() -> Spooler { Spooler { role: :primary } }
 pub fn Spooler.standby() -> Spooler { Spooler { role: :standby } }
 
 pub fn Spooler.step(edit self, event: Event) -> Outcome {
+  // P1, and that a step never sends the same PRINT twice.
+  claim every job: Job {
+    print_count(result.sends, job) == if must_print(old self, event, job) { 1 } else { 0 }
+  }
+
+  claim @role == if takes_over(old self, event) { :active } else { old @role }
+
+  // The harm behind P1: a job that may already be on paper is only printed again by a release.
+  claim every job: Job {
+    if may_be_printed((old self).jobs.state(job)) and print_count(result.sends, job) > 0 {
+      event == :release(job)
+    }
+  }
+
+  // Nor can a job lose that protection, once it has been sent.
+  claim every job: Job {
+    if may_be_printed((old self).jobs.state(job)) or print_count(result.sends, job) > 0 {
+      may_be_printed(@jobs.state(job))
+    }
+  }
+
   // P2
   claim every job: Job { keeps((old self).jobs.state(job), @jobs.state(job)) }
 
@@ -57,6 +78,32 @@ pub fn Spooler.step(edit self, event: Event) -> Outcome {
     :receive(from, message) => @receive(from, message)
   }
 }
+
+spec fn print_count(sends: [Send], job: Job) -> Int {
+  sends.count(each => each.message == :about(:print, job))
+}
+
+// This is the third tick of silence.
+spec fn takes_over(node: Spooler, event: Event) -> Bool {
+  node.is_up and node.role == :standby and node.silence == 2 and event is :tick
+}
+
+// The cases that P1 lists.
+spec fn must_print(node: Spooler, event: Event, job: Job) -> Bool {
+  state = node.jobs.state(job)
+  is_new_at_active = node.role == :active and state is none
+  node.is_up and match event {
+    :receive(_, :about(:grant, named)) =>
+      named == job and node.role == :primary and state == :claiming
+    :tick => takes_over(node, event) and state == :queued
+    :submit(named) | :receive(_, :about(:copy | :claim, named)) => named == job and is_new_at_active
+    :release(named) => named == job and state == :held
+    else => false
+  }
+}
+
+// This spooler has sent the job's PRINT, or knows that the other one may have.
+spec fn may_be_printed(state: State?) -> Bool { state is :granted | :sent | :held | :moved | :done }
 
 // A known job stays known, and a finished one stays finished.
 spec fn keeps(before: State?, after: State?) -> Bool {
@@ -114,6 +161,8 @@ fn Spooler.tick(edit self) -> Outcome {
 
 // R7. A job that's `sent` is only asked about, since its PRINT may still arrive.
 fn Spooler.retries(self) -> List<Send> {
+  claim every job: Job { print_count(result, job) == 0 }
+
   @jobs.pending_in_order().filter_map(job => match @jobs.state(job) {
     :copying if @role == :primary => send(:b, :copy, job)
     :claiming if @role == :primary => send(:b, :claim, job)
@@ -129,11 +178,30 @@ fn Spooler.count_silence(edit self) -> List<Send> {
   []
 }
 
+spec fn after_takeover(state: State?) -> State? {
+  if state is :queued | :granted { :sent } else { state }
+}
+
 // A may have printed a job that was granted, so only one that wasn't is safe to print.
 fn Spooler.take_over(edit self) -> List<Send> {
+  claim @role == :active
+  claim every job: Job {
+    before = (old self).jobs.state(job)
+    @jobs.state(job) == after_takeover(before)
+      and print_count(result, job) == if before == :queued { 1 } else { 0 }
+  }
+
   @role = :active
+  pending = @jobs.pending_in_order()
   var sends = List<Send>()
-  for job in @jobs.pending_in_order() {
+  for at, job in pending {
+    invariant every other: Job {
+      before = (old self).jobs.state(other)
+      is_swept = pending[..at].has(other)
+      @jobs.state(other) == (if is_swept { after_takeover(before) } else { before })
+        and print_count(sends, other) == if is_swept and before == :queued { 1 } else { 0 }
+    }
+
     kind: Kind = match @jobs.state(job) {
       :queued => :print
       :granted => :query
