@@ -17,7 +17,7 @@ pub type Answer =
   | refused
   | role(Role)
   | state(State)
-  | unknown_job  // No run gives this, since a spooler is only sent word of jobs that it can store.
+  | unknown_job  // No run gives this: by P5, only a COPY can name a job that its spooler lacks.
 
 pub data Outcome { answer: Answer, sends: List<Send> = [] }
 
@@ -37,6 +37,7 @@ pub fn Spooler.step(edit self, event: Event) -> Outcome {
     print_count(result.sends, job) == if must_print(old self, event, job) { 1 } else { 0 }
   }
 
+  // What P1 calls a takeover is the only change of role.
   claim @role == if takes_over(old self, event) { :active } else { old @role }
 
   // The harm behind P1: a job that may already be on paper is only printed again by a release.
@@ -46,7 +47,7 @@ pub fn Spooler.step(edit self, event: Event) -> Outcome {
     }
   }
 
-  // Nor can a job lose that protection, once it has been sent.
+  // A job gains that protection with its first PRINT, and never loses it.
   claim every job: Job {
     if may_be_printed((old self).jobs.state(job)) or print_count(result.sends, job) > 0 {
       may_be_printed(@jobs.state(job))
