@@ -37,6 +37,9 @@ pub fn Spooler.step(edit self, event: Event) -> Outcome {
     print_count(result.sends, job) == if must_print(old self, event, job) { 1 } else { 0 }
   }
 
+  // Each message goes to the node that it's meant for, so P1's PRINTs are the printer's.
+  claim every sent in result.sends { is_addressed_right(@role, sent) }
+
   // What P1 calls a takeover is the only change of role.
   claim @role == if takes_over(old self, event) { :active } else { old @role }
 
@@ -82,6 +85,15 @@ pub fn Spooler.step(edit self, event: Event) -> Outcome {
 
 spec fn print_count(sends: [Send], job: Job) -> Int {
   sends.count(each => each.message == :about(:print, job))
+}
+
+pub spec fn is_addressed_right(sender: Role, sent: Send) -> Bool {
+  match sent.message {
+    :beat | :about(:copy | :claim | :done, _) => sender == :primary and sent.to == :b
+    :about(:stored | :grant | :moved, _) => sender != :primary and sent.to == :a
+    :about(:print | :query, _) => sent.to == :p
+    :about(:unseen, _) => false
+  }
 }
 
 // This is the third tick of silence.
@@ -163,6 +175,7 @@ fn Spooler.tick(edit self) -> Outcome {
 // R7. A job that's `sent` is only asked about, since its PRINT may still arrive.
 fn Spooler.retries(self) -> List<Send> {
   claim every job: Job { print_count(result, job) == 0 }
+  claim every sent in result { is_addressed_right(@role, sent) }
 
   @jobs.pending_in_order().filter_map(job => match @jobs.state(job) {
     :copying if @role == :primary => send(:b, :copy, job)
@@ -186,6 +199,7 @@ spec fn after_takeover(state: State?) -> State? {
 // A may have printed a job that was granted, so only one that wasn't is safe to print.
 fn Spooler.take_over(edit self) -> List<Send> {
   claim @role == :active
+  claim every sent in result { is_addressed_right(@role, sent) }
   claim every job: Job {
     before = (old self).jobs.state(job)
     @jobs.state(job) == after_takeover(before)
@@ -196,6 +210,7 @@ fn Spooler.take_over(edit self) -> List<Send> {
   pending = @jobs.pending_in_order()
   var sends = List<Send>()
   for at, job in pending {
+    invariant every sent in sends { is_addressed_right(:active, sent) }
     invariant every other: Job {
       before = (old self).jobs.state(other)
       is_swept = pending[..at].has(other)
