@@ -40,6 +40,20 @@ pub fn Spooler.step(edit self, event: Event) -> Outcome {
   // Each message goes to the node that it's meant for, so P1's PRINTs are the printer's.
   claim every sent in result.sends { is_addressed_right(@role, sent) }
 
+  // The handshake: a message never says more than its sender's state bears out.
+  claim every sent in result.sends { stands_behind(self, sent.message) }
+
+  // B replies to A exactly when R3 and R9 say.
+  claim every job: Job {
+    is_copy = receives(old self, event, :copy, job)
+    is_claim = receives(old self, event, :claim, job)
+    may_grant = (old self).jobs.state(job) is :queued | :granted
+    has_message(result.sends, :stored, job) == (old @role == :standby and is_copy)
+      and has_message(result.sends, :grant, job)
+        == (old @role == :standby and is_claim and may_grant)
+      and has_message(result.sends, :moved, job) == (old @role == :active and (is_copy or is_claim))
+  }
+
   // What P1 calls a takeover is the only change of role.
   claim @role == if takes_over(old self, event) { :active } else { old @role }
 
@@ -94,6 +108,30 @@ pub spec fn is_addressed_right(sender: Role, sent: Send) -> Bool {
     :about(:print | :query, _) => sent.to == :p
     :about(:unseen, _) => false
   }
+}
+
+// What has to be true of a spooler as it sends the message.
+pub spec fn stands_behind(sender: Spooler, message: Message) -> Bool {
+  :about(kind, job) = message else return true
+  state = sender.jobs.state(job)
+  match kind {
+    :copy => state == :copying
+    :stored => sender.role == :standby and state is not none
+    :claim => state == :claiming
+    :grant => sender.role == :standby and state == :granted
+    :moved => sender.role == :active and state is not none
+    :print | :query => state == :sent
+    :done => state == :done
+    :unseen => false
+  }
+}
+
+pub spec fn has_message(sends: [Send], kind: Kind, job: Job) -> Bool {
+  any sent in sends { sent.message == :about(kind, job) }
+}
+
+pub spec fn receives(node: Spooler, event: Event, kind: Kind, job: Job) -> Bool {
+  node.is_up and event is :receive(_, message) and message == :about(kind, job)
 }
 
 // This is the third tick of silence.
@@ -175,7 +213,11 @@ fn Spooler.tick(edit self) -> Outcome {
 // R7. A job that's `sent` is only asked about, since its PRINT may still arrive.
 fn Spooler.retries(self) -> List<Send> {
   claim every job: Job { print_count(result, job) == 0 }
-  claim every sent in result { is_addressed_right(@role, sent) }
+  claim every sent in result {
+    is_addressed_right(@role, sent) and stands_behind(self, sent.message)
+  }
+
+  claim every sent in result { sent.message is :about(:copy | :claim | :query | :print, _) }
 
   @jobs.pending_in_order().filter_map(job => match @jobs.state(job) {
     :copying if @role == :primary => send(:b, :copy, job)
@@ -199,7 +241,11 @@ spec fn after_takeover(state: State?) -> State? {
 // A may have printed a job that was granted, so only one that wasn't is safe to print.
 fn Spooler.take_over(edit self) -> List<Send> {
   claim @role == :active
-  claim every sent in result { is_addressed_right(@role, sent) }
+  claim every sent in result {
+    is_addressed_right(@role, sent) and stands_behind(self, sent.message)
+  }
+
+  claim every sent in result { sent.message is :about(:copy | :claim | :query | :print, _) }
   claim every job: Job {
     before = (old self).jobs.state(job)
     @jobs.state(job) == after_takeover(before)
@@ -210,7 +256,12 @@ fn Spooler.take_over(edit self) -> List<Send> {
   pending = @jobs.pending_in_order()
   var sends = List<Send>()
   for at, job in pending {
-    invariant every sent in sends { is_addressed_right(:active, sent) }
+    invariant every sent in sends {
+      sent.to == :p
+        and sent.message is :about(:print | :query, named)
+        and @jobs.state(named) == :sent
+    }
+
     invariant every other: Job {
       before = (old self).jobs.state(other)
       is_swept = pending[..at].has(other)
