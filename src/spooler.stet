@@ -71,6 +71,14 @@ pub fn Spooler.step(edit self, event: Event) -> Outcome {
     }
   }
 
+  // P1 and the handshake turn on the job's state, the silence and being up, so each of those
+  // changes just as the rules say.
+  claim every job: Job { @jobs.state(job) == next_state(old self, event, job) }
+  claim @role != :standby or @silence == next_silence(old self, event)
+  claim @is_up == (event is :restart or (old @is_up and event is not :crash))
+
+  claim is_right_answer(result.answer, old self, event, self)
+
   // P2
   claim every job: Job { keeps((old self).jobs.state(job), @jobs.state(job)) }
 
@@ -153,6 +161,69 @@ spec fn must_print(node: Spooler, event: Event, job: Job) -> Bool {
   }
 }
 
+// R2 to R12
+spec fn next_state(node: Spooler, event: Event, job: Job) -> State? {
+  state = node.jobs.state(job)
+  if takes_over(node, event) { return after_takeover(state) }
+  if not node.is_up or subject(event) != job { return state }
+  match (node.role, event, state) {
+    (:primary, :submit(_), none) => :copying
+    (:active, :submit(_), none) => :sent
+    (_, :release(_), :held) => :sent
+    (_, :receive(_, :about(kind, _)), _) => after_message(node.role, kind, state)
+    else => state
+  }
+}
+
+spec fn after_takeover(state: State?) -> State? {
+  if state is :queued | :granted { :sent } else { state }
+}
+
+spec fn after_message(role: Role, kind: Kind, state: State?) -> State? {
+  match kind {
+    :copy if role == :standby and state is none => :queued
+    :claim if role == :standby and state == :queued => :granted
+    :copy | :claim if role == :active and state is none => :sent
+    :stored if role == :primary and state == :copying => :claiming
+    :grant if role == :primary and state == :claiming => :sent
+    :moved if role == :primary and state is :copying | :claiming => :moved
+    :done if state is not none => :done
+    :unseen if state == :sent => :held
+    else => state
+  }
+}
+
+// The job that the event names.
+pub spec fn subject(event: Event) -> Job? {
+  match event {
+    :submit(job) | :release(job) | :receive(_, :about(_, job)) => job
+    :tick | :crash | :restart | :receive(_, :beat) => none
+  }
+}
+
+// R8 and R11, for a standby.
+spec fn next_silence(node: Spooler, event: Event) -> Int {
+  match event {
+    :restart => 0
+    :receive(:a, _) if node.is_up => 0
+    :tick if node.is_up => node.silence + 1
+    else => node.silence
+  }
+}
+
+spec fn is_right_answer(answer: Answer, before: Spooler, event: Event, after: Spooler) -> Bool {
+  match event {
+    :crash | :restart => answer == :ok
+    _ if not before.is_up => answer == :down
+    :tick => answer == :role(after.role)
+    :receive(_, :beat) => answer == :ok
+    :submit(_) if before.role == :standby => answer == :role(:standby)
+    :release(job) if before.jobs.state(job) != :held => answer == :refused
+    :submit(job) | :release(job) | :receive(_, :about(_, job)) => answer
+      == if after.jobs.state(job) is some(state) { :state(state) } else { :unknown_job }
+  }
+}
+
 // This spooler has sent the job's PRINT, or knows that the other one may have.
 spec fn may_be_printed(state: State?) -> Bool { state is :granted | :sent | :held | :moved | :done }
 
@@ -232,10 +303,6 @@ fn Spooler.count_silence(edit self) -> List<Send> {
   if @silence + 1 == takeover_silence { return @take_over() }
   @silence += 1
   []
-}
-
-spec fn after_takeover(state: State?) -> State? {
-  if state is :queued | :granted { :sent } else { state }
 }
 
 // A may have printed a job that was granted, so only one that wasn't is safe to print.
