@@ -1,0 +1,134 @@
+// The terms that a spooler's claims use. They are written from SPEC.md, and are kept apart from the
+// code that they judge, so that one slip can't change both.
+part of spooler
+
+spec fn print_count(sends: [Send], job: Job) -> Int {
+  sends.count(each => each.message == :about(:print, job))
+}
+
+pub spec fn is_addressed_right(sender: Role, sent: Send) -> Bool {
+  match sent.message {
+    :beat | :about(:copy | :claim | :done, _) => sender == :primary and sent.to == :b
+    :about(:stored | :grant | :moved, _) => sender != :primary and sent.to == :a
+    :about(:print | :query, _) => sent.to == :p
+    :about(:unseen, _) => false
+  }
+}
+
+// What has to be true of a spooler as it sends the message.
+pub spec fn stands_behind(sender: Spooler, message: Message) -> Bool {
+  :about(kind, job) = message else return true
+  state = sender.jobs.state(job)
+  match kind {
+    :copy => state == :copying
+    :stored => sender.role == :standby and state is not none
+    :claim => state == :claiming
+    :grant => sender.role == :standby and state == :granted
+    :moved => sender.role == :active and state is not none
+    :print | :query => state == :sent
+    :done => state == :done
+    :unseen => false
+  }
+}
+
+pub spec fn has_message(sends: [Send], kind: Kind, job: Job) -> Bool {
+  any sent in sends { sent.message == :about(kind, job) }
+}
+
+pub spec fn receives(node: Spooler, event: Event, kind: Kind, job: Job) -> Bool {
+  node.is_up and event is :receive(_, message) and message == :about(kind, job)
+}
+
+// This is the third tick of silence.
+spec fn takes_over(node: Spooler, event: Event) -> Bool {
+  node.is_up and node.role == :standby and node.silence == 2 and event is :tick
+}
+
+// The cases that P1 lists.
+spec fn must_print(node: Spooler, event: Event, job: Job) -> Bool {
+  state = node.jobs.state(job)
+  is_new_at_active = node.role == :active and state is none
+  node.is_up and match event {
+    :receive(_, :about(:grant, named)) =>
+      named == job and node.role == :primary and state == :claiming
+    :tick => takes_over(node, event) and state == :queued
+    :submit(named) | :receive(_, :about(:copy | :claim, named)) => named == job and is_new_at_active
+    :release(named) => named == job and state == :held
+    else => false
+  }
+}
+
+// R2 to R12
+spec fn next_state(node: Spooler, event: Event, job: Job) -> State? {
+  state = node.jobs.state(job)
+  if takes_over(node, event) { return after_takeover(state) }
+  if not node.is_up or subject(event) != job { return state }
+  match (node.role, event, state) {
+    (:primary, :submit(_), none) => :copying
+    (:active, :submit(_), none) => :sent
+    (_, :release(_), :held) => :sent
+    (_, :receive(_, :about(kind, _)), _) => after_message(node.role, kind, state)
+    else => state
+  }
+}
+
+spec fn after_takeover(state: State?) -> State? {
+  if state is :queued | :granted { :sent } else { state }
+}
+
+spec fn after_message(role: Role, kind: Kind, state: State?) -> State? {
+  match kind {
+    :copy if role == :standby and state is none => :queued
+    :claim if role == :standby and state == :queued => :granted
+    :copy | :claim if role == :active and state is none => :sent
+    :stored if role == :primary and state == :copying => :claiming
+    :grant if role == :primary and state == :claiming => :sent
+    :moved if role == :primary and state is :copying | :claiming => :moved
+    :done if state is not none => :done
+    :unseen if state == :sent => :held
+    else => state
+  }
+}
+
+// The job that the event names.
+pub spec fn subject(event: Event) -> Job? {
+  match event {
+    :submit(job) | :release(job) | :receive(_, :about(_, job)) => job
+    :tick | :crash | :restart | :receive(_, :beat) => none
+  }
+}
+
+// R8 and R11, for a standby.
+spec fn next_silence(node: Spooler, event: Event) -> Int {
+  match event {
+    :restart => 0
+    :receive(:a, _) if node.is_up => 0
+    :tick if node.is_up => node.silence + 1
+    else => node.silence
+  }
+}
+
+spec fn is_right_answer(answer: Answer, before: Spooler, event: Event, after: Spooler) -> Bool {
+  match event {
+    :crash | :restart => answer == :ok
+    _ if not before.is_up => answer == :down
+    :tick => answer == :role(after.role)
+    :receive(_, :beat) => answer == :ok
+    :submit(_) if before.role == :standby => answer == :role(:standby)
+    :release(job) if before.jobs.state(job) != :held => answer == :refused
+    :submit(job) | :release(job) | :receive(_, :about(_, job)) => answer
+      == if after.jobs.state(job) is some(state) { :state(state) } else { :unknown_job }
+  }
+}
+
+// This spooler has sent the job's PRINT, or knows that the other one may have.
+spec fn may_be_printed(state: State?) -> Bool { state is :granted | :sent | :held | :moved | :done }
+
+// A known job stays known, and a finished one stays finished.
+spec fn keeps(before: State?, after: State?) -> Bool {
+  match before {
+    none => true
+    :done => after == :done
+    else => after is not none
+  }
+}
