@@ -6,7 +6,10 @@ const max_number_digits = 9
 
 pub type SpoolerName = a | b
 
-pub type Command = event(SpoolerName, Event) | deliver(number: Int) | show(Node)
+// A command can't forge a message: those only come from the network, by `deliver`.
+pub type LocalEvent = Event where it is not :receive(_, _)
+
+pub type Command = event(SpoolerName, LocalEvent) | deliver(number: Int) | show(Node)
 
 pub type Malformed {}
 

@@ -1,7 +1,9 @@
 // The two spoolers, the printer and the network between them.
+part simulation_terms
+
 import ./commands { Command, SpoolerName }
 import ./printer { Printer }
-import ./protocol { Message, Node, Send }
+import ./protocol { Job, Message, Node, Send }
 import ./spooler { Answer, Event, Outcome, Spooler }
 
 data Envelope { from: Node, to: Node, message: Message }
@@ -13,6 +15,15 @@ pub type Simulation {
   // Every message stays here, since any of them may be delivered again (R1). The first is number 1.
   network: List<Envelope> = [],
 }
+  claim @a.role == :primary and @b.role != :primary
+
+  // P5
+  claim every job: Job {
+    if is_beyond_copying(@a, job) { knows(@b, job) }
+  }
+
+  // However late a message arrives, it's still safe to act on.
+  claim every envelope in @network { is_still_true(envelope, @a, @b) }
 
 // No message with that number has been sent.
 pub type Missing {}
@@ -21,6 +32,9 @@ pub fn Simulation.new() -> Simulation { Simulation {} }
 
 // Returns the command's line of output.
 pub fn Simulation.run(edit self, command: Command) -> Text {
+  // In particular, no delivery leaves its job unknown to the recipient.
+  claim never panics
+
   match command {
     :event(name, event) => @step(name, event)
     :deliver(number) => @deliver(number)
@@ -31,9 +45,13 @@ pub fn Simulation.run(edit self, command: Command) -> Text {
 }
 
 fn Simulation.step(edit self, name: SpoolerName, event: Event) -> Text {
+  proved require if event is :receive(from, message) {
+    @network.has(Envelope { from, to: node_of(name), message })
+  }
+
   match name {
-    :a => @post(:a, @a.step(event))
-    :b => @post(:b, @b.step(event))
+    :a => post(edit @network, :a, @a.step(event))
+    :b => post(edit @network, :b, @b.step(event))
   }
 }
 
@@ -49,22 +67,24 @@ fn Simulation.deliver(edit self, number: Int) -> Text {
         outcome.sends.push(Send { to: from, message: reply })
       }
 
-      @post(:p, outcome)
+      post(edit @network, :p, outcome)
     }
   }
 }
 
 // Puts a node's messages on the network, and returns the line that reports its outcome.
-fn Simulation.post(edit self, from: Node, take outcome: Outcome) -> Text {
+fn post(edit network: List<Envelope>, from: Node, take outcome: Outcome) -> Text {
+  claim network == old network + envelopes(from, (old outcome).sends)
+
   var line: Text = answer_word(outcome.answer)
   for Send { to, message } in take outcome.sends {
-    line.add(" | {@network.size + 1} {from.label}>{to.label} ")
+    line.add(" | {network.size + 1} {from.label}>{to.label} ")
     match message {
       :beat => line.add("BEAT")
       :about(kind, job) => line.add("{kind.label} {job}")
     }
 
-    @network.push(Envelope { from, to, message })
+    network.push(Envelope { from, to, message })
   }
 
   line

@@ -19,7 +19,7 @@ pub type Answer =
   | refused
   | role(Role)
   | state(State)
-  | unknown_job  // No run gives this: by P5, only a COPY can name a job that its spooler lacks.
+  | unknown_job  // No run gives this, as the claims on Simulation prove.
 
 pub data Outcome { answer: Answer, sends: List<Send> = [] }
 
