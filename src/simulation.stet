@@ -4,7 +4,7 @@ part simulation_terms
 import ./commands { Command, SpoolerName }
 import ./printer { Printer }
 import ./protocol { Job, Message, Node, Send }
-import ./spooler { Answer, Event, Outcome, Spooler }
+import ./spooler { Answer, Event, Outcome, Spooler, has_message, print_count }
 
 data Envelope { from: Node, to: Node, message: Message }
 
@@ -14,8 +14,12 @@ pub type Simulation {
   printer: Printer = Printer(),
   // Every message stays here, since any of them may be delivered again (R1). The first is number 1.
   network: List<Envelope> = [],
+  releases: ProofOnly<List<Job>> = proof_only([]),  // Only those that succeeded.
 }
   claim @a.role == :primary and @b.role != :primary
+
+  // P4
+  claim every job: Job { @printer.copies_of(job) <= 1 + @releases.count_of(job) }
 
   // P5
   claim every job: Job {
@@ -25,15 +29,49 @@ pub type Simulation {
   // However late a message arrives, it's still safe to act on.
   claim every envelope in @network { is_still_true(envelope, @a, @b) }
 
+  // P4 holds because each copy comes from a PRINT of its own, and just one needs no release.
+  claim every number: Int {
+    if @printer.has_printed(number) { 1 <= number <= @network.size }
+  }
+  claim every job: Job {
+    @printer.copies_of(job) == prints_delivered(@network, @printer, job)
+  }
+  claim every job: Job { automatic_prints(@network, @releases, job) <= 1 }
+
+  // B prints a job by itself only while there's no GRANT for it, and A only once there is one.
+  claim every job: Job {
+    if @b.jobs.state(job) is none | :queued {
+      automatic_prints(@network, @releases, job) <= 0 and not has_grant(@network, job)
+    }
+  }
+
+  claim every job: Job {
+    if @a.jobs.state(job) is none | :copying | :claiming
+        and (@b.role == :standby or has_grant(@network, job)) {
+      automatic_prints(@network, @releases, job) <= 0
+    }
+  }
+
 // No message with that number has been sent.
 pub type Missing {}
 
-pub fn Simulation.new() -> Simulation { Simulation {} }
+pub fn Simulation.new() -> Simulation {
+  claim result.releases.is_empty()
+
+  Simulation {}
+}
 
 // Returns the command's line of output.
 pub fn Simulation.run(edit self, command: Command) -> Text {
   // In particular, no delivery leaves its job unknown to the recipient.
   claim never panics
+
+  // The releases that P4 counts are those of a `held` job, at a spooler that's up (R10).
+  claim @releases
+    == old @releases + match command {
+      :event(name, event) => released(old self, name, event)
+      else => []
+    }
 
   match command {
     :event(name, event) => @step(name, event)
@@ -49,10 +87,14 @@ fn Simulation.step(edit self, name: SpoolerName, event: Event) -> Text {
     @network.has(Envelope { from, to: node_of(name), message })
   }
 
-  match name {
+  @releases = proof_only(@releases + released(self, name, event))
+  line = match name {
     :a => post(edit @network, :a, @a.step(event))
     :b => post(edit @network, :b, @b.step(event))
   }
+
+  proof sending_prints_nothing(old @network, @network, @printer)
+  line
 }
 
 fn Simulation.deliver(edit self, number: Int) -> Text {
@@ -67,7 +109,10 @@ fn Simulation.deliver(edit self, number: Int) -> Text {
         outcome.sends.push(Send { to: from, message: reply })
       }
 
-      post(edit @network, :p, outcome)
+      line = post(edit @network, :p, outcome)
+      proof delivery_counts_once(old @network, old @printer, @printer, number)
+      proof sending_prints_nothing(old @network, @network, @printer)
+      line
     }
   }
 }
@@ -75,6 +120,15 @@ fn Simulation.deliver(edit self, number: Int) -> Text {
 // Puts a node's messages on the network, and returns the line that reports its outcome.
 fn post(edit network: List<Envelope>, from: Node, take outcome: Outcome) -> Text {
   claim network == old network + envelopes(from, (old outcome).sends)
+  claim every job: Job {
+    prints_sent(network, job)
+      == prints_sent(old network, job) + print_count((old outcome).sends, job)
+  }
+
+  claim every job: Job {
+    has_grant(network, job)
+      == (has_grant(old network, job) or has_message((old outcome).sends, :grant, job))
+  }
 
   var line: Text = answer_word(outcome.answer)
   for Send { to, message } in take outcome.sends {

@@ -65,7 +65,7 @@ fn Run.choices(self, jobs: [Job]) -> List<Command> {
 // Two runs with the same summary have the same futures, apart from message numbers. Equal messages
 // are interchangeable, except that each PRINT that's still on its way is one more copy.
 fn Run.summary(self) -> Text {
-  Simulation { a, b, printer, network } = @simulation
+  Simulation { a, b, printer, network, releases: _ } = @simulation
   var messages = List<Text>()
   for at, envelope in network {
     if envelope.message is :about(:print, _) and not @delivered.has(at + 1) {

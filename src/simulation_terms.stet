@@ -28,3 +28,65 @@ spec fn envelopes(from: Node, sends: [Send]) -> [Envelope] {
 spec fn node_of(name: SpoolerName) -> Node {
   if name == :a { :a } else { :b }
 }
+
+// The job that the event releases, if it does.
+spec fn released(run: Simulation, name: SpoolerName, event: Event) -> [Job] {
+  node = if name == :a { run.a } else { run.b }
+  if event is :release(job) and node.is_up and node.jobs.state(job) == :held { [job] } else { [] }
+}
+
+spec fn prints_sent(network: [Envelope], job: Job) -> Int {
+  network.count(envelope => envelope.message == :about(:print, job))
+}
+
+spec fn prints_delivered(network: [Envelope], printer: Printer, job: Job) -> Int {
+  claim 0 <= result <= prints_sent(network, job)
+
+  last = network.last() else return 0
+  is_delivered = last.message == :about(:print, job) and printer.has_printed(network.size)
+  prints_delivered(network[..network.size - 1], printer, job) + if is_delivered { 1 } else { 0 }
+}
+
+// The job's PRINTs that no release accounts for.
+spec fn automatic_prints(network: [Envelope], releases: [Job], job: Job) -> Int {
+  prints_sent(network, job) - releases.count_of(job)
+}
+
+spec fn has_grant(network: [Envelope], job: Job) -> Bool {
+  any envelope in network { envelope.message == :about(:grant, job) }
+}
+
+proof fn sending_prints_nothing(before: [Envelope], after: [Envelope], printer: Printer) {
+  require before.is_prefix_of(after)
+  require every number: Int {
+    if printer.has_printed(number) { number <= before.size }
+  }
+
+  claim every job: Job {
+    prints_delivered(after, printer, job) == prints_delivered(before, printer, job)
+  }
+
+  if after.size > before.size {
+    sending_prints_nothing(before, after[..after.size - 1], printer)
+  }
+}
+
+proof fn delivery_counts_once(network: [Envelope], before: Printer, after: Printer, number: Int) {
+  require every other: Int {
+    other == number or after.has_printed(other) == before.has_printed(other)
+  }
+
+  require if before.has_printed(number) { after.has_printed(number) }
+  claim every job: Job {
+    is_new_print = 1 <= number <= network.size
+      and network[number - 1].message == :about(:print, job)
+      and after.has_printed(number)
+      and not before.has_printed(number)
+    prints_delivered(network, after, job)
+      == prints_delivered(network, before, job) + if is_new_print { 1 } else { 0 }
+  }
+
+  if network.size > 0 {
+    delivery_counts_once(network[..network.size - 1], before, after, number)
+  }
+}

@@ -2,7 +2,7 @@
 // code that they judge, so that one slip can't change both.
 part of spooler
 
-spec fn print_count(sends: [Send], job: Job) -> Int {
+pub spec fn print_count(sends: [Send], job: Job) -> Int {
   sends.count(each => each.message == :about(:print, job))
 }
 
