@@ -26,8 +26,33 @@ pub type Simulation {
     if is_beyond_copying(@a, job) { knows(@b, job) }
   }
 
+  // No job is quietly lost: one that's `done` is on paper, and one that's `moved` is in B's hands.
+  claim every job: Job {
+    if @a.jobs.state(job) == :done or @b.jobs.state(job) == :done { @printer.copies_of(job) >= 1 }
+  }
+
+  claim every job: Job {
+    if @a.jobs.state(job) == :moved { has_taken_on(@b, job) }
+  }
+
   // However late a message arrives, it's still safe to act on.
   claim every envelope in @network { is_still_true(envelope, @a, @b) }
+  claim every envelope in @network {
+    match envelope.message {
+      :about(:done, job) => @printer.copies_of(job) >= 1
+      :about(:moved, job) => has_taken_on(@b, job)
+      else => true
+    }
+  }
+
+  // The takeover leaves no job waiting for A.
+  claim every job: Job {
+    if @b.role == :standby {
+      @b.jobs.state(job) is none | :queued | :granted | :done
+    } else {
+      not knows(@b, job) or has_taken_on(@b, job)
+    }
+  }
 
   // P4 holds because each copy comes from a PRINT of its own, and just one needs no release.
   claim every number: Int {
@@ -65,6 +90,13 @@ pub fn Simulation.new() -> Simulation {
 pub fn Simulation.run(edit self, command: Command) -> Text {
   // In particular, no delivery leaves its job unknown to the recipient.
   claim never panics
+
+  // Only a message that was never sent is missing, and asking for it changes nothing.
+  claim fails == (command is :deliver(number) and (number < 1 or number > old @network.size))
+  claim if fails { identical(self, old self) }
+
+  // R1: a message keeps its number, and can always be delivered again.
+  claim (old @network).is_prefix_of(@network)
 
   // The releases that P4 counts are those of a `held` job, at a spooler that's up (R10).
   claim @releases
@@ -106,9 +138,11 @@ fn Simulation.deliver(edit self, number: Int) -> Text {
     :p => {
       var outcome = Outcome { answer: :ok }
       if @printer.receive(number, message) is some(reply) {
+        prove if reply is :about(:done, job) { @printer.copies_of(job) >= 1 }
         outcome.sends.push(Send { to: from, message: reply })
       }
 
+      prove every job: Job { @printer.copies_of(job) >= (old @printer).copies_of(job) }
       line = post(edit @network, :p, outcome)
       proof delivery_counts_once(old @network, old @printer, @printer, number)
       proof sending_prints_nothing(old @network, @network, @printer)

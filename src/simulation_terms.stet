@@ -7,6 +7,11 @@ spec fn is_beyond_copying(a: Spooler, job: Job) -> Bool {
   knows(a, job) and a.jobs.state(job) != :copying
 }
 
+// B is asking the printer about the job, holds it for the operator, or has seen it finish.
+spec fn has_taken_on(b: Spooler, job: Job) -> Bool {
+  b.role == :active and b.jobs.state(job) is :sent | :held | :done
+}
+
 // The messages that can be on the network, and what each shows about its job. A job never goes
 // back, so these facts last.
 spec fn is_still_true(envelope: Envelope, a: Spooler, b: Spooler) -> Bool {
