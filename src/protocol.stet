@@ -38,3 +38,11 @@ expect Job.of("x".repeat(33)) is none
 test "a job name is made of lower-case letters, digits and hyphens" {
   expect Job.of(each("", "A", "a b", "a_b", "é", "`", "\{", "/", ":")) is none
 }
+
+test "every ASCII character is allowed or refused, wherever it stands in a job name" {
+  byte = u8(each(0..128))
+  is_allowed = "abcdefghijklmnopqrstuvwxyz0123456789-".bytes.has(byte)
+  for name in ["{Char(byte)}", "{Char(byte)}x", "x{Char(byte)}x", "x".repeat(31) + "{Char(byte)}"] {
+    expect (Job.of(name) is not none) == is_allowed
+  }
+}
