@@ -152,6 +152,28 @@ test "the input may be empty, use CR LF or lack its last line ending" with scena
   expect_run("show A\r\n\r\nshow B", CommandResult { stdout: "primary\nstandby\n" })
 }
 
+test "a message number may have leading zeros, and number 0 is missing" with scenarios {
+  expect_run("tick A\ndeliver 001\ndeliver 0\n", CommandResult {
+    exit_code: 1,
+    stdout: "primary | 1 A>B BEAT\nok\n",
+    stderr: "line 3: missing\n",
+  })
+}
+
+test "a byte-order mark is only ignored at the start of the input" with scenarios {
+  expect_run("\u{feff}show A\n\u{feff}show A\n", CommandResult {
+    exit_code: 2,
+    stdout: "primary\n",
+    stderr: "line 2: malformed\n",
+  })
+}
+
+test "command-line arguments are ignored" with scenarios {
+  scenarios.run(main, autostart: false, () => {
+    expect run_command("--help file", input: "show A\n") == CommandResult { stdout: "primary\n" }
+  })
+}
+
 // Most events deliver a recent message, so that jobs get far before B takes over. The few names
 // differ in length, and arrive out of byte order.
 fn random_line(edit rng: random.Rng, message_count: Int) -> Text {

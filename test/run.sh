@@ -13,3 +13,13 @@ expect() {
 expect 'submit A j\ndeliver 1\n' 0 'copying | 1 A>B COPY j\nqueued | 2 B>A STORED j\n'
 expect 'show B\ndeliver 1\nshow A\n' 1 'standby\nline 2: missing\n'
 expect 'show P\n\nsubmit A \377\nshow A\n' 2 'printer\nline 3: malformed\n'
+
+# A line has no limit on its length.
+expect 'show%1000000sA\n' 0 'primary\n'
+
+# A folder can't be read as input.
+code=0
+"$PROGRAM" < . > out 2> error || code=$?
+[ "$code" = 3 ] || { echo "expected exit code 3, but got $code"; exit 1; }
+diff /dev/null out
+grep -q "^can't read the input: " error
