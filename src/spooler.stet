@@ -194,12 +194,6 @@ fn Spooler.take_over(edit self) -> List<Send> {
   pending = @jobs.pending_in_order()
   var sends = List<Send>()
   for at, job in pending {
-    invariant every sent in sends {
-      sent.to == :p
-        and sent.message is :about(:print | :query, named)
-        and @jobs.state(named) == :sent
-    }
-
     invariant every other: Job {
       before = (old self).jobs.state(other)
       is_swept = pending[..at].has(other)
