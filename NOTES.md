@@ -9,7 +9,8 @@
 3. An event that's answered `down` or `refused` has no effect (P3).
 4. Whatever the network does and whoever crashes, no cheque is printed twice unless an operator released it: each release allows one more copy (P4).
 5. The standby knows every job that the primary has taken beyond `copying` (P5).
-6. A bad line stops the run, isn't applied, and loses none of the earlier output.
+6. A job is only `done` once it has been printed, and only `moved` once B has taken it on.
+7. A bad line stops the run, isn't applied, and loses none of the earlier output.
 
 ## Other rules
 - A message number may have leading zeros, so `deliver 007` delivers message 7. `deliver 0` is `missing`, and not `malformed`.

@@ -17,15 +17,30 @@ Simulates a primary spooler A, a standby B and a printer P, on a network that ca
 It exits with 2 at a malformed line, and with 1 at a message that was never sent. Any message can be delivered again, so memory grows with the number sent. A million jobs with eight million messages took about 2 seconds and 700 MB.
 
 ## What's proved
-These are claims on `Spooler.step` in src/spooler.stet. They hold for one step of one spooler, from any state and for any event.
-- **P1.** It sends PRINT for a job exactly in the four cases that SPEC.md lists, and then only one.
+**Of every run,** with any number of jobs and releases, and any loss, order, repetition and crashes (`Simulation` in src/simulation.stet):
+- **P4.** A job never has more copies than one plus its successful releases.
+- **P5.** B knows every job that A holds beyond `copying`.
+- A job that's `done` at either spooler has been printed. A job that's `moved` at A is `sent`, `held` or `done` at B, and B is active.
+- No delivery leaves its job unknown to the spooler that takes it, a case that the spec has no answer for. No other command panics either.
+- A message keeps its number. `deliver` fails just for a number that was never sent, and then changes nothing.
+
+**Of one step of one spooler,** from any state and for any event (`Spooler.step` in src/spooler.stet):
+- **P1.** It sends PRINT for a job exactly in the four cases that SPEC.md lists, only one, and only to the printer. Every other message goes to the right node too.
 - Once a job is `granted`, `sent`, `held`, `moved` or `done` at a spooler, or that spooler has sent its PRINT, only the operator's release makes that spooler send a PRINT for it.
+- **The handshake.** B sends GRANT only as a standby and for a job that it leaves `granted`, and STORED or MOVED only for a job that it knows. It sends each of the three exactly when R3 and R9 say.
+- The answer, each job's state, the role, a standby's silence count and whether the node is up are what R2 to R12 say.
 - **P2.** No job is removed, and a `done` job stays `done`.
 - **P3.** An answer of `down` or `refused` changes nothing and sends nothing.
 
-## What's only tested
-- **P4** (no more copies than one plus the releases) and **P5** (B knows every job that A has beyond `copying`) are checked in every state that one job can reach with up to two releases, and in random runs with three jobs.
-- The other rules, the printer, message delivery and the output are compared with a separate plain model on random runs, and with the spec's examples.
-- Parsing and exit codes have example tests, and test/large.sh runs 200,000 jobs through the built program.
+**Of the printer** (src/printer.stet):
+- It makes one copy for each distinct PRINT number, and no others, and replies DONE to every PRINT.
+- It replies UNSEEN to a QUERY for a job that it has never printed, and DONE to any other.
 
-The spec gives no answer for a delivery that leaves its job unknown to the recipient. None of those tests reaches one, and the program would panic if it did.
+The proofs start from a parsed command, and stop before the answer and the messages are written as text. They say what may happen, and not that a job is ever finished. They don't cover running out of memory.
+
+## What's only tested
+- That BEAT, COPY, CLAIM, QUERY and A's DONE are sent whenever they should be, that no message but PRINT is sent twice in a step, and the order of messages and of listed jobs.
+- That the nodes start up and empty, that a command or a message reaches the node that it names, and the text of each line, including `show`.
+- Those are compared with a separate plain model on random runs, and with the spec's examples. P4 and P5 are also checked from the outside, in every state that one job can reach with up to two releases, and in random runs with three jobs.
+- Parsing is tested on every ASCII character of a job name, and on every line of up to three arguments from a few good and bad words. Line numbers, line endings and exit codes have example tests.
+- test/large.sh runs 200,000 jobs through the built program.
