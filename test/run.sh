@@ -23,3 +23,9 @@ code=0
 [ "$code" = 3 ] || { echo "expected exit code 3, but got $code"; exit 1; }
 diff /dev/null out
 grep -q "^can't read the input: " error
+
+# Exit code 2 says that the earlier output was kept, so it isn't given when the disk is full.
+code=0
+printf 'submit A j\nprint j\n' | "$PROGRAM" > /dev/full 2> error || code=$?
+[ "$code" = 3 ] || { echo "expected exit code 3, but got $code"; exit 1; }
+grep -q "^can't write the output: " error
