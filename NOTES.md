@@ -10,9 +10,9 @@
 4. Whatever the network does and whoever crashes, no cheque is printed twice unless an operator released it: each release allows one more copy (P4).
 5. The standby knows every job that the primary has taken beyond `copying` (P5).
 6. A job is only `done` once it has been printed, and only `moved` once B has taken it on.
-7. A bad line stops the run, isn't applied, and loses none of the earlier output.
+7. A bad line stops the run, isn't applied, and loses none of the earlier output. Exit codes 0, 1 and 2 always come with the whole output.
 
 ## Other rules
 - A message number may have leading zeros, so `deliver 007` delivers message 7. `deliver 0` is `missing`, and not `malformed`.
 - A byte-order mark at the start of the input is ignored, and so are any command-line arguments.
-- If standard input can't be read, the run stops with a message and exit code 3.
+- If standard input can't be read, or output is lost, as on a full disk, the run stops with a message and exit code 3. Lost output is reported in place of a later bad line. If the reader of a pipe closes it, the run ends quietly with 141.

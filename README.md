@@ -14,7 +14,7 @@ Simulates a primary spooler A, a standby B and a printer P, on a network that ca
     ok | 4 P>B DONE j
     printer j=1
 
-It exits with 2 at a malformed line, and with 1 at a message that was never sent. Any message can be delivered again, so memory grows with the number sent. A million jobs with eight million messages took about 2 seconds and 700 MB.
+It exits with 2 at a malformed line, with 1 at a message that was never sent, and with 3 if it can't read its input or write its output. Any message can be delivered again, so memory grows with the number sent. A million jobs with eight million messages took about 2 seconds and 700 MB.
 
 ## What's proved
 **Of every run,** with any number of jobs and releases, and any loss, order, repetition and crashes (`Simulation` in src/simulation.stet):
@@ -43,4 +43,5 @@ The proofs start from a parsed command, and stop before the answer and the messa
 - That the nodes start up and empty, that a command or a message reaches the node that it names, and the text of each line, including `show`.
 - Those are compared with a separate plain model on random runs, and with the spec's examples. P4 and P5 are also checked from the outside, in every state that one job can reach with up to two releases, and in random runs with three jobs.
 - Parsing is tested on every ASCII character of a job name, and on every line of up to three arguments from a few good and bad words. Line numbers, line endings and exit codes have example tests.
+- test/lost_output.sh cuts the output off at several places, and checks that the exit code says so.
 - test/large.sh runs 200,000 jobs through the built program.
