@@ -28,6 +28,7 @@ It exits with 2 at a malformed line, with 1 at a message that was never sent, an
 - **P1.** It sends PRINT for a job exactly in the four cases that SPEC.md lists, only one, and only to the printer. Every other message goes to the right node too.
 - Once a job is `granted`, `sent`, `held`, `moved` or `done` at a spooler, or that spooler has sent its PRINT, only the operator's release makes that spooler send a PRINT for it.
 - **The handshake.** B sends GRANT only as a standby and for a job that it leaves `granted`, and STORED or MOVED only for a job that it knows. It sends each of the three exactly when R3 and R9 say.
+- Every other message is sent exactly when the rules say too, so a tick retries every job that R7 lists, and a takeover asks about every `granted` job.
 - The answer, each job's state, the role, a standby's silence count and whether the node is up are what R2 to R12 say.
 - **P2.** No job is removed, and a `done` job stays `done`.
 - **P3.** An answer of `down` or `refused` changes nothing and sends nothing.
@@ -39,7 +40,7 @@ It exits with 2 at a malformed line, with 1 at a message that was never sent, an
 The proofs start from a parsed command, and stop before the answer and the messages are written as text. They say what may happen, and not that a job is ever finished. They don't cover running out of memory.
 
 ## What's only tested
-- That BEAT, COPY, CLAIM, QUERY and A's DONE are sent whenever they should be, that no message but PRINT is sent twice in a step, and the order of messages and of listed jobs.
+- That no message but PRINT is sent twice in a step, and the order of messages and of listed jobs.
 - That the nodes start up and empty, that a command or a message reaches the node that it names, and the text of each line, including `show`.
 - Those are compared with a separate plain model on random runs, and with the spec's examples. P4 and P5 are also checked from the outside, in every state that one job can reach with up to two releases, and in random runs with three jobs.
 - Parsing is tested on every ASCII character of a job name, and on every line of up to three arguments from a few good and bad words. Line numbers, line endings and exit codes have example tests.

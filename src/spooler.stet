@@ -56,6 +56,13 @@ pub fn Spooler.step(edit self, event: Event) -> Outcome {
       and has_message(result.sends, :moved, job) == (old @role == :active and (is_copy or is_claim))
   }
 
+  // No job is left waiting for a message that's never sent, however many jobs there are.
+  claim every kind: Kind, job: Job {
+    has_message(result.sends, kind, job) == must_send(old self, event, kind, job)
+  }
+
+  claim has_beat(result.sends) == must_beat(old self, event)
+
   // What P1 calls a takeover is the only change of role.
   claim @role == if takes_over(old self, event) { :active } else { old @role }
 
@@ -160,6 +167,9 @@ fn Spooler.retries(self) -> List<Send> {
   }
 
   claim every sent in result { sent.message is :about(:copy | :claim | :query | :print, _) }
+  claim every kind: Kind, job: Job {
+    has_message(result, kind, job) == must_retry(self, kind, job)
+  }
 
   @jobs.pending_in_order().filter_map(job => match @jobs.state(job) {
     :copying if @role == :primary => send(:b, :copy, job)
@@ -188,6 +198,7 @@ fn Spooler.take_over(edit self) -> List<Send> {
     before = (old self).jobs.state(job)
     @jobs.state(job) == after_takeover(before)
       and print_count(result, job) == if before == :queued { 1 } else { 0 }
+      and has_message(result, :query, job) == (before == :granted)
   }
 
   @role = :active
@@ -199,6 +210,7 @@ fn Spooler.take_over(edit self) -> List<Send> {
       is_swept = pending[..at].has(other)
       @jobs.state(other) == (if is_swept { after_takeover(before) } else { before })
         and print_count(sends, other) == if is_swept and before == :queued { 1 } else { 0 }
+        and has_message(sends, :query, other) == (is_swept and before == :granted)
     }
 
     kind: Kind = match @jobs.state(job) {

@@ -35,6 +35,10 @@ pub spec fn has_message(sends: [Send], kind: Kind, job: Job) -> Bool {
   any sent in sends { sent.message == :about(kind, job) }
 }
 
+pub spec fn has_beat(sends: [Send]) -> Bool {
+  any sent in sends { sent.message == :beat }
+}
+
 pub spec fn receives(node: Spooler, event: Event, kind: Kind, job: Job) -> Bool {
   node.is_up and event is :receive(_, message) and message == :about(kind, job)
 }
@@ -56,6 +60,42 @@ spec fn must_print(node: Spooler, event: Event, job: Job) -> Bool {
     :release(named) => named == job and state == :held
     else => false
   }
+}
+
+// When each message about a job is sent.
+pub spec fn must_send(node: Spooler, event: Event, kind: Kind, job: Job) -> Bool {
+  state = node.jobs.state(job)
+  is_a = node.role == :primary
+  is_retry = event is :tick and node.role != :standby and must_retry(node, kind, job)
+  node.is_up
+    and (is_retry or match kind {
+      :copy => is_a and event == :submit(job) and state is none
+      :stored => node.role == :standby and receives(node, event, :copy, job)
+      :claim => is_a and receives(node, event, :stored, job) and state == :copying
+      :grant =>
+        node.role == :standby and receives(node, event, :claim, job) and state is :queued | :granted
+      :moved => node.role == :active
+        and (receives(node, event, :copy, job) or receives(node, event, :claim, job))
+      :print => must_print(node, event, job)
+      :query => takes_over(node, event) and state == :granted
+      :done => is_a and receives(node, event, :done, job) and state is not none and state != :done
+      :unseen => false
+    })
+}
+
+// R7
+spec fn must_retry(node: Spooler, kind: Kind, job: Job) -> Bool {
+  state = node.jobs.state(job)
+  match kind {
+    :copy => node.role == :primary and state == :copying
+    :claim => node.role == :primary and state == :claiming
+    :query => state == :sent
+    else => false
+  }
+}
+
+pub spec fn must_beat(node: Spooler, event: Event) -> Bool {
+  node.is_up and node.role == :primary and event is :tick
 }
 
 // R2 to R12
