@@ -3,8 +3,10 @@ part simulation_terms
 
 import ./commands { Command, SpoolerName }
 import ./printer { Printer }
-import ./protocol { Job, Message, Node, Send }
-import ./spooler { Answer, Event, Outcome, Spooler, has_message, print_count }
+import ./protocol { Job, Kind, Message, Node, Send }
+import ./spooler {
+  Answer, Event, Outcome, Spooler, follows_rules, has_message, must_beat, must_send, print_count,
+}
 
 data Envelope { from: Node, to: Node, message: Message }
 
@@ -81,7 +83,11 @@ pub type Simulation {
 pub type Missing {}
 
 pub fn Simulation.new() -> Simulation {
-  claim result.releases.is_empty()
+  claim result.releases.is_empty() and result.network.is_empty()
+  claim result.a.is_up and result.b.is_up and result.b.role == :standby and result.b.silence == 0
+  claim every job: Job {
+    not knows(result.a, job) and not knows(result.b, job) and result.printer.copies_of(job) == 0
+  }
 
   Simulation {}
 }
@@ -97,6 +103,16 @@ pub fn Simulation.run(edit self, command: Command) -> Text {
 
   // R1: a message keeps its number, and can always be delivered again.
   claim (old @network).is_prefix_of(@network)
+
+  // A command or a message reaches the node that it names and no other, and what that node sends
+  // reaches the network.
+  claim if succeeds {
+    match command {
+      :event(name, event) => spooler_acted(old self, name, event, self)
+      :deliver(number) => was_delivered(old self, number, self)
+      :show(_) => identical(self, old self)
+    }
+  }
 
   // The releases that P4 counts are those of a `held` job, at a spooler that's up (R10).
   claim @releases
@@ -118,6 +134,8 @@ fn Simulation.step(edit self, name: SpoolerName, event: Event) -> Text {
   proved require if event is :receive(from, message) {
     @network.has(Envelope { from, to: node_of(name), message })
   }
+
+  claim spooler_acted(old self, name, event, self)
 
   @releases = proof_only(@releases + released(self, name, event))
   line = match name {

@@ -40,6 +40,54 @@ spec fn released(run: Simulation, name: SpoolerName, event: Event) -> [Job] {
   if event is :release(job) and node.is_up and node.jobs.state(job) == :held { [job] } else { [] }
 }
 
+spec fn sent_since(before: Simulation, after: Simulation) -> [Envelope] {
+  after.network.last_items(max(after.network.size - before.network.size, 0))
+}
+
+spec fn carries(network: [Envelope], message: Message) -> Bool {
+  any envelope in network { envelope.message == message }
+}
+
+spec fn spooler_acted(
+  before: Simulation,
+  name: SpoolerName,
+  event: Event,
+  after: Simulation,
+) -> Bool {
+  node = if name == :a { before.a } else { before.b }
+  sent = sent_since(before, after)
+  follows_rules(node, event, if name == :a { after.a } else { after.b })
+    and (if name == :a { identical(after.b, before.b) } else { identical(after.a, before.a) })
+    and identical(after.printer, before.printer)
+    and (every envelope in sent { envelope.from == node_of(name) })
+    and carries(sent, :beat) == must_beat(node, event)
+    and every kind: Kind, job: Job {
+      carries(sent, :about(kind, job)) == must_send(node, event, kind, job)
+    }
+}
+
+spec fn was_delivered(before: Simulation, number: Int, after: Simulation) -> Bool {
+  Envelope { from, to, message } = before.network.get(number - 1) else return false
+  match to {
+    :a => spooler_acted(before, :a, :receive(from, message), after)
+    :b => spooler_acted(before, :b, :receive(from, message), after)
+    :p => message is :about(kind, job)
+      and identical(after.a, before.a)
+      and identical(after.b, before.b)
+      and (every other: Int {
+        after.printer.has_printed(other)
+          == (before.printer.has_printed(other) or (other == number and kind == :print))
+      })
+      and sent_since(before, after) == [
+        Envelope {
+          from: :p,
+          to: from,
+          message: :about(if after.printer.copies_of(job) == 0 { :unseen } else { :done }, job),
+        },
+      ]
+  }
+}
+
 spec fn prints_sent(network: [Envelope], job: Job) -> Int {
   network.count(envelope => envelope.message == :about(:print, job))
 }
@@ -57,9 +105,7 @@ spec fn automatic_prints(network: [Envelope], releases: [Job], job: Job) -> Int 
   prints_sent(network, job) - releases.count_of(job)
 }
 
-spec fn has_grant(network: [Envelope], job: Job) -> Bool {
-  any envelope in network { envelope.message == :about(:grant, job) }
-}
+spec fn has_grant(network: [Envelope], job: Job) -> Bool { carries(network, :about(:grant, job)) }
 
 proof fn sending_prints_nothing(before: [Envelope], after: [Envelope], printer: Printer) {
   require before.is_prefix_of(after)

@@ -98,6 +98,14 @@ pub spec fn must_beat(node: Spooler, event: Event) -> Bool {
   node.is_up and node.role == :primary and event is :tick
 }
 
+// The event took the spooler from `before` to `after`, as the rules say.
+pub spec fn follows_rules(before: Spooler, event: Event, after: Spooler) -> Bool {
+  after.role == (if takes_over(before, event) { :active } else { before.role })
+    and after.is_up == (event is :restart or (before.is_up and event is not :crash))
+    and (after.role != :standby or after.silence == next_silence(before, event))
+    and every job: Job { after.jobs.state(job) == next_state(before, event, job) }
+}
+
 // R2 to R12
 spec fn next_state(node: Spooler, event: Event, job: Job) -> State? {
   state = node.jobs.state(job)
