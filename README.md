@@ -23,6 +23,7 @@ It exits with 2 at a malformed line, with 1 at a message that was never sent, an
 - A job that's `done` at either spooler has been printed. A job that's `moved` at A is `sent`, `held` or `done` at B, and B is active.
 - No delivery leaves its job unknown to the spooler that takes it, a case that the spec has no answer for. No other command panics either.
 - The nodes start up and empty, with B a standby. A command or a message reaches the node that it names and changes no other, and `show` changes none. What a spooler must send reaches the network, and the printer replies to whoever asked.
+- `show` is given every job with its state, or every printed job with its copies, and no others.
 - A message keeps its number. `deliver` fails just for a number that was never sent, and then changes nothing.
 
 **Of one step of one spooler,** from any state and for any event (`Spooler.step` in src/spooler.stet):
@@ -43,7 +44,7 @@ The proofs start from a parsed command, and stop before the answer and the messa
 ## What's only tested
 - That no message but PRINT is sent twice in a step, and the order of messages and of listed jobs.
 - That `main` runs each command in turn, and the text of each line, including `show`.
-- Those are compared with a separate plain model on random runs, and with the spec's examples. P4 and P5 are also checked from the outside, in every state that one job can reach with up to two releases, and in random runs with three jobs.
+- Those are compared with a separate plain model on random runs of five jobs and of hundreds, and with the spec's examples. P4 and P5 are also checked from the outside, in every state that one job can reach with up to two releases, and in random runs with three jobs.
 - Parsing is tested on every ASCII character of a job name, and on every line of up to three arguments from a few good and bad words. Line numbers, line endings and exit codes have example tests.
 - test/lost_output.sh cuts the output off at several places, and checks that the exit code says so.
 - test/large.sh runs 200,000 jobs through the built program.

@@ -45,6 +45,12 @@ pub fn Jobs.pending_in_order(self) -> List<Job> {
 }
 
 pub fn Jobs.in_order(self) -> List<(Job, State)> {
+  // `show` hides no job, and invents none.
+  claim every (job, state) in result { @state(job) == state }
+  claim every job: Job {
+    @state(job) is none or any (listed, _) in result { listed == job }
+  }
+
   @states.keys().sorted().map(job => (job, @states[job]))
 }
 

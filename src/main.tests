@@ -204,3 +204,29 @@ test "a long random run prints what the model does" (seed: u32) with scenarios {
 
   expect_run(input, CommandResult { stdout })
 }
+
+// The test above has five jobs and short lines. Here each tick and each `show` lists up to hundreds
+// of jobs, in a mix of states, and some messages are delivered long after they were sent.
+test "a run with hundreds of jobs prints what the model does" (seed: u32) with scenarios {
+  set_time_limit(120s)
+  var rng = random.new(seed), expected = Model(), input = "", stdout = ""
+  for round in 0..8 {
+    for at in 0..400 {
+      count = expected.message_count()
+      node = if round < 5 { "A" } else { ["A", "B"][rng.below(2)] }
+      line: Text = match at {
+        0 => "tick A"
+        1..=3 => if round < 5 { "restart B" } else { "tick B" }
+        4..=6 => "show {["A", "B", "P"][at - 4]}"
+        _ if at % 5 == 0 => "submit {node} {rng.below(1000)}"
+        _ if at % 5 == 1 => "deliver {1 + rng.below(count)}"
+        else => "deliver {count}"
+      }
+
+      input.add("{line}\n")
+      stdout.add("{expected.run(line)}\n")
+    }
+  }
+
+  expect_run(input, CommandResult { stdout })
+}
