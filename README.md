@@ -14,7 +14,7 @@ Simulates a primary spooler A, a standby B and a printer P, on a network that ca
     ok | 4 P>B DONE j
     printer j=1
 
-It exits with 2 at a malformed line, with 1 at a message that was never sent, and with 3 if it can't read its input or write its output. Any message can be delivered again, so memory grows with the number sent. A million jobs with eight million messages took about 2 seconds and 700 MB.
+It exits with 2 at a malformed line, with 1 at a message that was never sent, and with 3 if it can't read its input or write its output. Any message can be delivered again, so memory grows with the number sent, and each tick sends one for every job that's waiting. A million jobs with eight million messages took about 2 seconds and 700 MB.
 
 ## What's proved
 **Of every run,** with any number of jobs and releases, and any loss, order, repetition and crashes (`Simulation` in src/simulation.stet):
@@ -22,8 +22,7 @@ It exits with 2 at a malformed line, with 1 at a message that was never sent, an
 - **P5.** B knows every job that A holds beyond `copying`.
 - A job that's `done` at either spooler has been printed. A job that's `moved` at A is `sent`, `held` or `done` at B, and B is active.
 - No delivery leaves its job unknown to the spooler that takes it, a case that the spec has no answer for. No other command panics either.
-- The nodes start up and empty, with B a standby. A command or a message reaches the node that it names and changes no other, and `show` changes none. What a spooler must send reaches the network, and the printer replies to whoever asked.
-- `show` is given every job with its state, or every printed job with its copies, and no others.
+- The nodes start up and empty, with B a standby. A message, or any command but `show`, reaches the node that it names and changes no other. `show` changes none. What a spooler must send reaches the network, and the printer replies to whoever asked.
 - A message keeps its number. `deliver` fails just for a number that was never sent, and then changes nothing.
 
 **Of one step of one spooler,** from any state and for any event (`Spooler.step` in src/spooler.stet):
@@ -39,11 +38,13 @@ It exits with 2 at a malformed line, with 1 at a message that was never sent, an
 - It makes one copy for each distinct PRINT number, and no others, and replies DONE to every PRINT.
 - It replies UNSEEN to a QUERY for a job that it has never printed, and DONE to any other.
 
+**Of the lists that `show` is written from** (`Jobs.in_order` and `Printer.copies_in_order`): they have every job with its state, or every printed job with its copies, and no others.
+
 The proofs start from a parsed command, and stop before the answer and the messages are written as text. They say what may happen, and not that a job is ever finished. They don't cover running out of memory.
 
 ## What's only tested
 - That no message but PRINT is sent twice in a step, and the order of messages and of listed jobs.
-- That `main` runs each command in turn, and the text of each line, including `show`.
+- That `main` runs each command in turn, that `show` reads the node that it names, and the text of each line.
 - Those are compared with a separate plain model on random runs of five jobs and of hundreds, and with the spec's examples. P4 and P5 are also checked from the outside, in every state that one job can reach with up to two releases, and in random runs with three jobs.
 - Parsing is tested on every ASCII character of a job name, and on every line of up to three arguments from a few good and bad words. Line numbers, line endings and exit codes have example tests.
 - test/lost_output.sh cuts the output off at several places, and checks that the exit code says so.
