@@ -14,7 +14,7 @@ Simulates a primary spooler A, a standby B and a printer P, on a network that ca
     ok | 4 P>B DONE j
     printer j=1
 
-It exits with 2 at a malformed line, with 1 at a message that was never sent, and with 3 if it can't read its input or write its output. Any message can be delivered again, so memory grows with the number sent, and each tick sends one for every job that's waiting. A million jobs with eight million messages took about 2 seconds and 700 MB.
+It exits with 2 at a malformed line, with 1 at a message that was never sent, and with 3 if it can't read its input or write its output. `deliver` takes at most nine digits, so a message after number 999,999,999 can't be delivered. Any message can be delivered again, so memory grows with the number sent, and each tick sends one for every job that's waiting. A million jobs with eight million messages took about 2 seconds and 700 MB.
 
 ## What's proved
 **Of every run,** with any number of jobs and releases, and any loss, order, repetition and crashes (`Simulation` in src/simulation.stet):
