@@ -8,7 +8,7 @@ pub table State | is_pending: Bool {
   queued        | true
   granted       | true
   sent          | true
-  held          | false
+  held          | true
   moved         | false
   done          | false
 }
@@ -61,13 +61,14 @@ test "jobs are listed in byte order of name" {
   expect jobs.in_order().map(((job, _)) => job) == jobs.pending_in_order()
 }
 
-test "a job leaves the pending list when it's held, and returns when it's sent again" {
+test "a job stays on the pending list when it's held or sent again, and leaves when it's done" {
   var jobs = Jobs()
-  jobs.set("j", :sent)
-  jobs.set("j", :held)
-  expect jobs.state("j") == :held
-  expect jobs.pending_in_order().is_empty()
+  for state in [State.sent, :held, :sent] {
+    jobs.set("j", state)
+    expect jobs.state("j") == state
+    expect jobs.pending_in_order() == ["j"]
+  }
 
-  jobs.set("j", :sent)
-  expect jobs.pending_in_order() == ["j"]
+  jobs.set("j", :done)
+  expect jobs.pending_in_order().is_empty()
 }

@@ -65,10 +65,12 @@ test "B holds a granted job that the printer hasn't seen, until it's released" w
     tick B:      active | 5 B>P QUERY j
     deliver 5:   ok | 6 P>B UNSEEN j
     deliver 6:   held
-    tick B:      active
-    release B j: sent | 7 B>P PRINT j
+    tick B:      active | 7 B>P QUERY j
+    release B j: sent | 8 B>P PRINT j
     release B j: refused
-    deliver 7:   ok | 8 P>B DONE j
+    deliver 7:   ok | 9 P>B UNSEEN j
+    show P:      printer
+    deliver 8:   ok | 10 P>B DONE j
     show P:      printer j=1
     """)
 }
@@ -89,6 +91,52 @@ test "B finds that a granted job was printed" with scenarios {
     deliver 8:  done
     restart A:  ok
     tick A:     primary | 9 A>B BEAT | 10 A>P QUERY j
+    show P:     printer j=1
+    """)
+}
+
+test "B's tick finds that a held job was printed late" with scenarios {
+  expect_transcript("""
+    submit A j:  copying | 1 A>B COPY j
+    deliver 1:   queued | 2 B>A STORED j
+    deliver 2:   claiming | 3 A>B CLAIM j
+    deliver 3:   granted | 4 B>A GRANT j
+    deliver 4:   sent | 5 A>P PRINT j
+    crash A:     ok
+    tick B:      standby
+    tick B:      standby
+    tick B:      active | 6 B>P QUERY j
+    deliver 6:   ok | 7 P>B UNSEEN j
+    deliver 7:   held
+    deliver 5:   ok | 8 P>A DONE j
+    tick B:      active | 9 B>P QUERY j
+    show B:      active j=held
+    deliver 9:   ok | 10 P>B DONE j
+    deliver 10:  done
+    release B j: refused
+    tick B:      active
+    show P:      printer j=1
+    """)
+}
+
+test "A's tick asks about a held job, in order with its other jobs" with scenarios {
+  expect_transcript("""
+    submit A j: copying | 1 A>B COPY j
+    deliver 1:  queued | 2 B>A STORED j
+    deliver 2:  claiming | 3 A>B CLAIM j
+    deliver 3:  granted | 4 B>A GRANT j
+    deliver 4:  sent | 5 A>P PRINT j
+    tick A:     primary | 6 A>B BEAT | 7 A>P QUERY j
+    deliver 7:  ok | 8 P>A UNSEEN j
+    deliver 8:  held
+    submit A k: copying | 9 A>B COPY k
+    submit A a: copying | 10 A>B COPY a
+    tick A:     primary | 11 A>B BEAT | 12 A>B COPY a | 13 A>P QUERY j | 14 A>B COPY k
+    deliver 13: ok | 15 P>A UNSEEN j
+    deliver 15: held
+    deliver 5:  ok | 16 P>A DONE j
+    deliver 13: ok | 17 P>A DONE j
+    deliver 17: done | 18 A>B DONE j
     show P:     printer j=1
     """)
 }

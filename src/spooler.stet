@@ -159,7 +159,7 @@ fn Spooler.tick(edit self) -> Outcome {
   Outcome { answer: :role(@role), sends }
 }
 
-// R7. A job that's `sent` is only asked about, since its PRINT may still arrive.
+// R7. A job that's `sent` or `held` is only asked about, since its PRINT may still arrive.
 fn Spooler.retries(self) -> List<Send> {
   claim every job: Job { print_count(result, job) == 0 }
   claim every sent in result {
@@ -174,7 +174,7 @@ fn Spooler.retries(self) -> List<Send> {
   @jobs.pending_in_order().filter_map(job => match @jobs.state(job) {
     :copying if @role == :primary => send(:b, :copy, job)
     :claiming if @role == :primary => send(:b, :claim, job)
-    :sent => send(:p, :query, job)
+    :sent | :held => send(:p, :query, job)
     else => none
   })
 }

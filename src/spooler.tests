@@ -63,6 +63,7 @@ test "A's tick sends a beat, and then retries its jobs in order" {
     Send { to: :b, message: :beat },
     send(:b, :claim, "claiming"),
     send(:b, :copy, "copying"),
+    send(:p, :query, "held"),
     send(:p, :query, "sent"),
   ]
 }

@@ -25,7 +25,8 @@ pub spec fn stands_behind(sender: Spooler, message: Message) -> Bool {
     :claim => state == :claiming
     :grant => sender.role == :standby and state == :granted
     :moved => sender.role == :active and state is not none
-    :print | :query => state == :sent
+    :print => state == :sent
+    :query => state is :sent | :held
     :done => state == :done
     :unseen => false
   }
@@ -89,7 +90,7 @@ spec fn must_retry(node: Spooler, kind: Kind, job: Job) -> Bool {
   match kind {
     :copy => node.role == :primary and state == :copying
     :claim => node.role == :primary and state == :claiming
-    :query => state == :sent
+    :query => state is :sent | :held
     else => false
   }
 }
