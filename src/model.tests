@@ -6,6 +6,7 @@ type ModelNode {
   is_down: Bool = false,
   silence: Int = 0,
   jobs: Map<Text, Text> = Map(),
+  released_after: Map<Text, Int> = Map(),  // The last message before each job's latest release.
 }
 
 type ModelMessage { from: Text, to: Text, kind: Text, job: Text }
@@ -15,6 +16,7 @@ pub type Model {
     Map.of_pairs([("A", ModelNode { role: "primary" }), ("B", ModelNode { role: "standby" })]),
   messages: List<ModelMessage> = [],
   printed: Map<Int, Text> = Map(),  // The job of each PRINT that has been delivered, by number.
+  answered: Map<Int, Int> = Map(),  // The message that each of P's replies answers, by number.
 }
 
 pub fn Model.new() -> Model { Model {} }
@@ -49,6 +51,7 @@ fn Model.answer(edit self, words: [Str]) -> Text {
     ["submit", name, job] => @submit(name, job)
     ["release", name, job] => {
       if @state(name, job) != "held" { return "refused" }
+      @nodes[name].released_after[job] = @messages.size
       @set(name, job, "sent")
       @send(name, "P", "PRINT", job)
       "sent"
@@ -121,6 +124,7 @@ fn Model.deliver(edit self, number: Int) -> Text {
   if to == "P" {
     if kind == "PRINT" { @printed[number] = job }
     @send("P", from, if @printed.values().has(job) { "DONE" } else { "UNSEEN" }, job)
+    @answered[@messages.size] = number
     return "ok"
   }
 
@@ -151,7 +155,8 @@ fn Model.deliver(edit self, number: Int) -> Text {
     @set(to, job, "done")
     if to == "A" and state != "done" { @send("A", "B", "DONE", job) }
   } else if kind == "UNSEEN" and state == "sent" {
-    @set(to, job, "held")
+    is_old = @nodes[to].released_after.get(job) is some(last) and @answered[number] <= last
+    if not is_old { @set(to, job, "held") }
   }
 
   @state(to, job)

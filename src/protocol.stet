@@ -14,17 +14,29 @@ pub table Node | label: Str {
   p            | "P"
 }
 
-// What a message says about its job.
-pub table Kind | label: Str {
-  copy         | "COPY"
-  stored       | "STORED"
-  claim        | "CLAIM"
-  grant        | "GRANT"
-  moved        | "MOVED"
-  print        | "PRINT"
-  query        | "QUERY"
-  done         | "DONE"
-  unseen       | "UNSEEN"
+// What a message says about its job. A QUERY carries the number of times that its sender has
+// released the job, and UNSEEN hands that back, so that an old one can be told apart (R6).
+pub type Kind =
+  | copy
+  | stored
+  | claim
+  | grant
+  | moved
+  | print
+  | query(releases: Int)
+  | done
+  | unseen(releases: Int)
+
+pub table Kind.label(self) -> Str {
+  :copy      => "COPY"
+  :stored    => "STORED"
+  :claim     => "CLAIM"
+  :grant     => "GRANT"
+  :moved     => "MOVED"
+  :print     => "PRINT"
+  :query(_)  => "QUERY"
+  :done      => "DONE"
+  :unseen(_) => "UNSEEN"
 }
 
 pub type Message = beat | about(Kind, Job)

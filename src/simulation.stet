@@ -187,7 +187,7 @@ fn post(edit network: List<Envelope>, from: Node, take outcome: Outcome) -> Text
     line.add(" | {network.size + 1} {from.label}>{to.label} ")
     match message {
       :beat => line.add("BEAT")
-      :about(kind, job) => line.add("{kind.label} {job}")
+      :about(kind, job) => line.add("{kind.label()} {job}")
     }
 
     network.push(Envelope { from, to, message })

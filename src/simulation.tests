@@ -76,7 +76,8 @@ fn Run.summary(self) -> Text {
   }
 
   spoolers = "{a.is_up} {a.jobs.in_order()} {b.is_up} {b.role} {b.silence} {b.jobs.in_order()}"
-  "{spoolers} {show_printer(printer)} {@releases.size} {messages.sorted()}"
+  releases = "{@releases.size} {a.release_count("j")} {b.release_count("j")}"
+  "{spoolers} {show_printer(printer)} {releases} {messages.sorted()}"
 }
 
 test "P4 and P5 hold in every state that one job can reach, with up to two releases" {

@@ -19,9 +19,9 @@ spec fn is_still_true(envelope: Envelope, a: Spooler, b: Spooler) -> Bool {
   match (envelope.from, envelope.to, kind) {
     (:a, :b, :copy) => knows(a, job)
     (:b, :a, :stored | :grant | :moved) => knows(a, job) and knows(b, job)
-    (:a, :b, :claim | :done) | (:a, :p, :print | :query) | (:p, :a, :done | :unseen) =>
+    (:a, :b, :claim | :done) | (:a, :p, :print | :query(_)) | (:p, :a, :done | :unseen(_)) =>
       is_beyond_copying(a, job)
-    (:b, :p, :print | :query) | (:p, :b, :done | :unseen) => knows(b, job)
+    (:b, :p, :print | :query(_)) | (:p, :b, :done | :unseen(_)) => knows(b, job)
     else => false
   }
 }
@@ -82,10 +82,15 @@ spec fn was_delivered(before: Simulation, number: Int, after: Simulation) -> Boo
         Envelope {
           from: :p,
           to: from,
-          message: :about(if after.printer.copies_of(job) == 0 { :unseen } else { :done }, job),
+          message: :about(printer_reply(kind, after.printer.copies_of(job)), job),
         },
       ]
   }
+}
+
+// R5
+spec fn printer_reply(request: Kind, copies: Int) -> Kind {
+  if request is :query(releases) and copies == 0 { :unseen(releases) } else { :done }
 }
 
 spec fn prints_sent(network: [Envelope], job: Job) -> Int {

@@ -28,10 +28,13 @@ pub type Spooler {
   pub readonly is_up: Bool = true,
   pub readonly silence: Silence = 0,
   pub readonly jobs: Jobs = Jobs(),
+  releases: Map<Job, Int> = Map(),  // How many succeeded, for each job that has had any.
 }
 
 pub fn Spooler.primary() -> Spooler { Spooler { role: :primary } }
 pub fn Spooler.standby() -> Spooler { Spooler { role: :standby } }
+
+pub fn Spooler.release_count(self, job: Job) -> Int { @releases.get(job) else 0 }
 
 pub fn Spooler.step(edit self, event: Event) -> Outcome {
   // P1, and that a step never sends the same PRINT twice.
@@ -80,9 +83,13 @@ pub fn Spooler.step(edit self, event: Event) -> Outcome {
     }
   }
 
-  // P1 and the handshake turn on the job's state, the silence and being up, so each of those
-  // changes just as the rules say.
+  // P1, R6 and the handshake turn on the job's state, its releases, the silence and being up, so
+  // each of those changes just as the rules say.
   claim every job: Job { @jobs.state(job) == next_state(old self, event, job) }
+  claim every job: Job {
+    @release_count(job) == next_release_count(old self, event, job)
+  }
+
   claim @role != :standby or @silence == next_silence(old self, event)
   claim @is_up == (event is :restart or (old @is_up and event is not :crash))
 
@@ -146,6 +153,7 @@ fn Spooler.accept(edit self, job: Job) -> List<Send> {
 // R10
 fn Spooler.release(edit self, job: Job) -> Outcome {
   if @jobs.state(job) != :held { return Outcome { answer: :refused } }
+  @releases.increment(job)
   Outcome { answer: :state(:sent), sends: @advance(job, :sent, :p, :print) }
 }
 
@@ -166,7 +174,10 @@ fn Spooler.retries(self) -> List<Send> {
     is_addressed_right(@role, sent) and stands_behind(self, sent.message)
   }
 
-  claim every sent in result { sent.message is :about(:copy | :claim | :query | :print, _) }
+  claim every sent in result {
+    sent.message is :about(:copy | :claim | :query(_) | :print, _)
+  }
+
   claim every kind: Kind, job: Job {
     has_message(result, kind, job) == must_retry(self, kind, job)
   }
@@ -174,7 +185,7 @@ fn Spooler.retries(self) -> List<Send> {
   @jobs.pending_in_order().filter_map(job => match @jobs.state(job) {
     :copying if @role == :primary => send(:b, :copy, job)
     :claiming if @role == :primary => send(:b, :claim, job)
-    :sent | :held => send(:p, :query, job)
+    :sent | :held => send(:p, :query(@release_count(job)), job)
     else => none
   })
 }
@@ -193,12 +204,15 @@ fn Spooler.take_over(edit self) -> List<Send> {
     is_addressed_right(@role, sent) and stands_behind(self, sent.message)
   }
 
-  claim every sent in result { sent.message is :about(:copy | :claim | :query | :print, _) }
+  claim every sent in result {
+    sent.message is :about(:copy | :claim | :query(_) | :print, _)
+  }
+
   claim every job: Job {
     before = (old self).jobs.state(job)
     @jobs.state(job) == after_takeover(before)
       and print_count(result, job) == if before == :queued { 1 } else { 0 }
-      and has_message(result, :query, job) == (before == :granted)
+      and has_message(result, :query(@release_count(job)), job) == (before == :granted)
   }
 
   @role = :active
@@ -210,12 +224,13 @@ fn Spooler.take_over(edit self) -> List<Send> {
       is_swept = pending[..at].has(other)
       @jobs.state(other) == (if is_swept { after_takeover(before) } else { before })
         and print_count(sends, other) == if is_swept and before == :queued { 1 } else { 0 }
-        and has_message(sends, :query, other) == (is_swept and before == :granted)
+        and has_message(sends, :query(@release_count(other)), other)
+          == (is_swept and before == :granted)
     }
 
     kind: Kind = match @jobs.state(job) {
       :queued => :print
-      :granted => :query
+      :granted => :query(@release_count(job))
       else => continue
     }
 
@@ -253,7 +268,8 @@ fn Spooler.react(edit self, kind: Kind, job: Job) -> List<Send> {
       @jobs.set(job, :done)
       []
     }
-    (_, :unseen, :sent) => {
+    // An UNSEEN with a lower count answers a QUERY from before the latest release.
+    (_, :unseen(releases), :sent) if releases == @release_count(job) => {
       @jobs.set(job, :held)
       []
     }

@@ -40,8 +40,23 @@ test "standby B stores and grants, and replies again to a repeated message" {
 test "a job that the printer hasn't seen is held until it's released" {
   var a = Spooler.primary().holding(:sent)
   expect a.step(:release(each("j", "other"))) == Outcome { answer: :refused }
-  expect a.step(from(:p, :unseen)) == silent(:held)
+  expect a.step(from(:p, :unseen(0))) == silent(:held)
   expect a.step(:release("j")) == sending(:sent, :p, :print)
+}
+
+test "only an UNSEEN from after the latest release holds a job again, but any DONE finishes it" {
+  var node = Spooler { role: each(:primary, :active) }.holding(:held)
+  for releases in 1..=3 {
+    expect node.step(:release("j")) == sending(:sent, :p, :print)
+    for earlier in 0..releases {
+      expect node.step(from(:p, :unseen(earlier))) == silent(:sent)
+    }
+
+    expect node.step(:tick).sends.last() == send(:p, :query(releases), "j")
+    expect node.step(from(:p, :unseen(releases))) == silent(:held)
+  }
+
+  expect node.step(from(:p, :done)).answer == :state(:done)
 }
 
 test "A gives up a moved job only if it hasn't sent it" {
@@ -63,8 +78,8 @@ test "A's tick sends a beat, and then retries its jobs in order" {
     Send { to: :b, message: :beat },
     send(:b, :claim, "claiming"),
     send(:b, :copy, "copying"),
-    send(:p, :query, "held"),
-    send(:p, :query, "sent"),
+    send(:p, :query(0), "held"),
+    send(:p, :query(0), "sent"),
   ]
 }
 
@@ -91,11 +106,11 @@ test "on its third silent tick B prints what's queued, and asks about what's gra
   b.tick_twice()
   expect b.step(:tick) == Outcome {
     answer: :role(:active),
-    sends: [send(:p, :print, "a"), send(:p, :query, "b"), send(:p, :print, "d")],
+    sends: [send(:p, :print, "a"), send(:p, :query(0), "b"), send(:p, :print, "d")],
   }
 
   expect b.step(:tick).sends
-    == [send(:p, :query, "a"), send(:p, :query, "b"), send(:p, :query, "d")]
+    == [send(:p, :query(0), "a"), send(:p, :query(0), "b"), send(:p, :query(0), "d")]
 }
 
 test "a restart, or any message from A, starts the count of silence again" {

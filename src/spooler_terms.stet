@@ -10,8 +10,8 @@ pub spec fn is_addressed_right(sender: Role, sent: Send) -> Bool {
   match sent.message {
     :beat | :about(:copy | :claim | :done, _) => sender == :primary and sent.to == :b
     :about(:stored | :grant | :moved, _) => sender != :primary and sent.to == :a
-    :about(:print | :query, _) => sent.to == :p
-    :about(:unseen, _) => false
+    :about(:print | :query(_), _) => sent.to == :p
+    :about(:unseen(_), _) => false
   }
 }
 
@@ -26,9 +26,9 @@ pub spec fn stands_behind(sender: Spooler, message: Message) -> Bool {
     :grant => sender.role == :standby and state == :granted
     :moved => sender.role == :active and state is not none
     :print => state == :sent
-    :query => state is :sent | :held
+    :query(releases) => state is :sent | :held and releases == sender.release_count(job)
     :done => state == :done
-    :unseen => false
+    :unseen(_) => false
   }
 }
 
@@ -78,9 +78,10 @@ pub spec fn must_send(node: Spooler, event: Event, kind: Kind, job: Job) -> Bool
       :moved => node.role == :active
         and (receives(node, event, :copy, job) or receives(node, event, :claim, job))
       :print => must_print(node, event, job)
-      :query => takes_over(node, event) and state == :granted
+      :query(releases) =>
+        takes_over(node, event) and state == :granted and releases == node.release_count(job)
       :done => is_a and receives(node, event, :done, job) and state is not none and state != :done
-      :unseen => false
+      :unseen(_) => false
     })
 }
 
@@ -90,7 +91,7 @@ spec fn must_retry(node: Spooler, kind: Kind, job: Job) -> Bool {
   match kind {
     :copy => node.role == :primary and state == :copying
     :claim => node.role == :primary and state == :claiming
-    :query => state is :sent | :held
+    :query(releases) => state is :sent | :held and releases == node.release_count(job)
     else => false
   }
 }
@@ -104,7 +105,10 @@ pub spec fn follows_rules(before: Spooler, event: Event, after: Spooler) -> Bool
   after.role == (if takes_over(before, event) { :active } else { before.role })
     and after.is_up == (event is :restart or (before.is_up and event is not :crash))
     and (after.role != :standby or after.silence == next_silence(before, event))
-    and every job: Job { after.jobs.state(job) == next_state(before, event, job) }
+    and (every job: Job { after.jobs.state(job) == next_state(before, event, job) })
+    and every job: Job {
+      after.release_count(job) == next_release_count(before, event, job)
+    }
 }
 
 // R2 to R12
@@ -116,9 +120,17 @@ spec fn next_state(node: Spooler, event: Event, job: Job) -> State? {
     (:primary, :submit(_), none) => :copying
     (:active, :submit(_), none) => :sent
     (_, :release(_), :held) => :sent
+    (_, :receive(_, :about(:unseen(releases), _)), _) if releases != node.release_count(job) =>
+      state
     (_, :receive(_, :about(kind, _)), _) => after_message(node.role, kind, state)
     else => state
   }
+}
+
+// Only a successful release counts, and nothing takes one back.
+spec fn next_release_count(node: Spooler, event: Event, job: Job) -> Int {
+  is_released = node.is_up and event == :release(job) and node.jobs.state(job) == :held
+  node.release_count(job) + if is_released { 1 } else { 0 }
 }
 
 spec fn after_takeover(state: State?) -> State? {
@@ -134,7 +146,7 @@ spec fn after_message(role: Role, kind: Kind, state: State?) -> State? {
     :grant if role == :primary and state == :claiming => :sent
     :moved if role == :primary and state is :copying | :claiming => :moved
     :done if state is not none => :done
-    :unseen if state == :sent => :held
+    :unseen(_) if state == :sent => :held
     else => state
   }
 }
