@@ -32,13 +32,59 @@ type Run {
   simulation: Simulation = Simulation(),
   releases: List<Job> = [],  // Only those that succeeded.
   delivered: Set<Int> = Set(),
+  // For each spooler and job, the QUERYs that it has sent since its latest release, and their
+  // replies.
+  fresh: Map<(Node, Job), Set<Int>> = Map(),
 }
 
-// Runs the command, and then checks P4 and P5.
-fn Run.check(edit self, command: Command) {
+fn Run.spooler(self, name: SpoolerName) -> read Spooler {
+  if name == :a { @simulation.a } else { @simulation.b }
+}
+
+fn SpoolerName.node(self) -> Node {
+  if self == :a { :a } else { :b }
+}
+
+fn Run.is_fresh(self, node: Node, job: Job, number: Int) -> Bool {
+  @fresh.get((node, job)) is some(numbers) and numbers.has(number)
+}
+
+fn Run.held(self) -> List<(SpoolerName, Job)> {
+  SpoolerName.all.flat_map(
+    name => @spooler(name).jobs
+      .in_order()
+      .filter_map(((job, state)) => if state == :held { (name, job) } else { none })
+  )
+}
+
+// Runs the command, and notes what an observer sees of it.
+fn Run.observe(edit self, command: Command) {
+  sent_before = @simulation.network.size
   line = @simulation.run(command)
-  if command is :event(_, :release(job)) and line.starts_with("sent") { @releases.push(job) }
+  if command is :event(name, :release(job)) and line.starts_with("sent") {
+    @releases.push(job)
+    @fresh.swap_remove((name.node(), job))
+  }
+
   if command is :deliver(number) { @delivered.add(number) }
+  for at in sent_before..@simulation.network.size {
+    Envelope { from, to, message } = @simulation.network[at]
+    :about(kind, job) = message else continue
+    if kind is :query(_) { @fresh.get_or_insert((from, job), Set()).add(at + 1) }
+    if kind is :unseen(_) and command is :deliver(query) and @is_fresh(to, job, query) {
+      @fresh[(to, job)].add(at + 1)
+    }
+  }
+}
+
+// Runs the command, and then checks P4, P5 and P6.
+fn Run.check(edit self, command: Command) {
+  held_before = @held()
+  @observe(command)
+  for (name, job) in @held() {
+    expect held_before.has((name, job))
+      or (command is :deliver(number) and @is_fresh(name.node(), job, number))
+  }
 
   for (job, copies) in @simulation.printer.copies_in_order() {
     expect copies <= 1 + @releases.count(released => released == job)
@@ -47,6 +93,27 @@ fn Run.check(edit self, command: Command) {
   for (job, state) in @simulation.a.jobs.in_order() {
     expect state == :copying or @simulation.b.jobs.state(job) is not none
   }
+}
+
+// Tries P7 on a copy of the run, for each job that it applies to. Returns how many there were.
+fn Run.check_held_jobs_finish(self) -> Int {
+  printed = @simulation.printer.copies_in_order()
+  on_paper =
+    @held().filter(((name, job)) => @spooler(name).is_up and printed.any(each => each.0 == job))
+  for (name, job) in on_paper {
+    var next = copy self
+    next.check(:event(name, :tick))
+    query = next.simulation.network.find_last_where(
+      envelope => envelope.message is :about(:query(_), asked) and asked == job
+    ) else panic("no QUERY was sent")
+    expect query >= @simulation.network.size
+    next.check(:deliver(query + 1))
+    next.check(:deliver(next.simulation.network.size))
+    expect next.spooler(name).jobs.state(job) == :done
+    expect next.simulation.printer.copies_in_order() == printed
+  }
+
+  on_paper.size
 }
 
 // Every command that can change something, given that these are the only jobs.
@@ -63,7 +130,8 @@ fn Run.choices(self, jobs: [Job]) -> List<Command> {
 }
 
 // Two runs with the same summary have the same futures, apart from message numbers. Equal messages
-// are interchangeable, except that each PRINT that's still on its way is one more copy.
+// are interchangeable, except that each PRINT that's still on its way is one more copy, and that P6
+// tells fresh ones from old ones.
 fn Run.summary(self) -> Text {
   Simulation { a, b, printer, network, releases: _ } = @simulation
   var messages = List<Text>()
@@ -71,7 +139,8 @@ fn Run.summary(self) -> Text {
     if envelope.message is :about(:print, _) and not @delivered.has(at + 1) {
       messages.push("on its way: {envelope}")
     } else {
-      messages.push_unique("{envelope}")
+      is_fresh = @fresh.any((_, numbers) => numbers.has(at + 1))
+      messages.push_unique("{envelope} {is_fresh}")
     }
   }
 
@@ -80,15 +149,16 @@ fn Run.summary(self) -> Text {
   "{spoolers} {show_printer(printer)} {releases} {messages.sorted()}"
 }
 
-test "P4 and P5 hold in every state that one job can reach, with up to two releases" {
+test "P4 to P7 hold in every state that one job can reach, with up to two releases" {
   set_time_limit(120s)
-  var seen = Set<Text>(), waiting = Deque<Run>(), most_copies = 0
+  var seen = Set<Text>(), waiting = Deque<Run>(), most_copies = 0, held_on_paper = 0
   waiting.push_back(Run {})
   while waiting.pop_front() is some(run) {
     for (_, copies) in run.simulation.printer.copies_in_order() {
       most_copies = max(most_copies, copies)
     }
 
+    held_on_paper += run.check_held_jobs_finish()
     for command in run.choices(["j"]) {
       var next = copy run
       next.check(command)
@@ -97,9 +167,10 @@ test "P4 and P5 hold in every state that one job can reach, with up to two relea
   }
 
   expect most_copies == 3  // The search gets as far as the limit that P4 sets.
+  expect held_on_paper > 0
 }
 
-test "P4 and P5 hold in a long random run with several jobs" (seed: u32) {
+test "P4 to P7 hold in a long random run with several jobs" (seed: u32) {
   var rng = random.new(seed), run = Run {}
   for _ in 0..200 {
     choices = run.choices(["a", "b", "c"])
@@ -109,5 +180,7 @@ test "P4 and P5 hold in a long random run with several jobs" (seed: u32) {
     while not run.simulation.network.is_empty() and rng.below(3) > 0 {
       run.check(:deliver(run.simulation.network.size))
     }
+
+    _ = run.check_held_jobs_finish()
   }
 }
