@@ -295,6 +295,14 @@ test "the input may be empty, use CR LF or lack its last line ending" with scena
   expect_run("show A\r\n\r\nshow B", CommandResult { stdout: "primary\nstandby\n" })
 }
 
+test "extra spaces are ignored, but a tab is malformed even alone" with scenarios {
+  expect_run("  submit   A  j \r\n \r\nshow A\r\n\t\nshow B", CommandResult {
+    exit_code: 2,
+    stdout: "copying | 1 A>B COPY j\nprimary j=copying\n",
+    stderr: "line 4: malformed\n",
+  })
+}
+
 test "a message number may have leading zeros, and number 0 is missing" with scenarios {
   expect_run("tick A\ndeliver 001\ndeliver 0\n", CommandResult {
     exit_code: 1,

@@ -30,3 +30,19 @@ awk -v jobs=$jobs 'BEGIN {
 timeout 60 "$PROGRAM" < in > out
 tail -n 1 out | tr '|' '\n' | awk '$3 == "PRINT" { print $4 }' > printed
 awk '$1 == "submit" { print $3 }' in | LC_ALL=C sort | cmp - printed
+
+# B holds every job, asks about them all in one tick, and releases them. Those QUERYs' UNSEENs are
+# then old, so every job stays `sent`. Each round sends one message for each job.
+awk -v jobs=$jobs '
+  function each_job(event) { for (job = 0; job < jobs; job++) print event " B job-" job }
+  function deliver(round) { for (at = 1; at <= jobs; at++) print "deliver " (round * jobs + at) }
+  BEGIN {
+    print "tick B\ntick B\ntick B"
+    each_job("submit"); print "tick B"; deliver(1); deliver(2)
+    print "tick B"; each_job("release"); deliver(3); deliver(5)
+    print "show B"
+  }' > in
+timeout 60 "$PROGRAM" < in > out
+expect_equal "$(grep -c '^held$' out)" $jobs
+expect_equal "$(tr '|' '\n' < out | grep -c ' UNSEEN ')" $((2 * jobs))
+expect_equal "$(tail -n 1 out | tr ' ' '\n' | grep -c '=sent$')" $jobs
