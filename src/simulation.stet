@@ -79,6 +79,11 @@ pub type Simulation {
     }
   }
 
+  // Each release sends a message, so a count of them can't overflow.
+  claim every job: Job {
+    @a.release_count(job) <= @network.size and @b.release_count(job) <= @network.size
+  }
+
 // No message with that number has been sent.
 pub type Missing {}
 

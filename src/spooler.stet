@@ -153,7 +153,7 @@ fn Spooler.accept(edit self, job: Job) -> List<Send> {
 // R10
 fn Spooler.release(edit self, job: Job) -> Outcome {
   if @jobs.state(job) != :held { return Outcome { answer: :refused } }
-  @releases.increment(job)
+  @releases.get_or_insert(job, 0) += 1
   Outcome { answer: :state(:sent), sends: @advance(job, :sent, :p, :print) }
 }
 
