@@ -16,12 +16,13 @@ pub type Simulation {
   printer: Printer = Printer(),
   // Every message stays here, since any of them may be delivered again (R1). The first is number 1.
   network: List<Envelope> = [],
-  releases: ProofOnly<List<Job>> = proof_only([]),  // Only those that succeeded.
+  releases: ProofOnly<List<Release>> = proof_only([]),  // Only those that succeeded.
+  replies: ProofOnly<List<Reply>> = proof_only([]),     // Only the printer's.
 }
   claim @a.role == :primary and @b.role != :primary
 
   // P4
-  claim every job: Job { @printer.copies_of(job) <= 1 + @releases.count_of(job) }
+  claim every job: Job { @printer.copies_of(job) <= 1 + releases_of(@releases, job) }
 
   // P5
   claim every job: Job {
@@ -79,6 +80,28 @@ pub type Simulation {
     }
   }
 
+  // P6 holds because a QUERY's count is out of date just when the QUERY is from before a release,
+  // and each UNSEEN has the count of the QUERY that it answers.
+  claim every release in @releases { release.sent_before <= @network.size }
+  claim every at, envelope in @network {
+    if envelope.message is :about(:query(count), job) {
+      current = (if envelope.from == :a { @a } else { @b }).release_count(job)
+      count <= current
+        and (count < current) == is_before_release(@releases, envelope.from, job, at + 1)
+    }
+  }
+
+  claim every reply in @replies {
+    1 <= reply.request < reply.number <= @network.size
+      and echoes(@network[reply.number - 1], @network[reply.request - 1])
+  }
+
+  claim every at, envelope in @network {
+    if envelope.from == :p {
+      any reply in @replies { reply.number == at + 1 }
+    }
+  }
+
   // Each release sends a message, so a count of them can't overflow.
   claim every job: Job {
     @a.release_count(job) <= @network.size and @b.release_count(job) <= @network.size
@@ -88,7 +111,7 @@ pub type Simulation {
 pub type Missing {}
 
 pub fn Simulation.new() -> Simulation {
-  claim result.releases.is_empty() and result.network.is_empty()
+  claim result.releases.is_empty() and result.replies.is_empty() and result.network.is_empty()
   claim result.a.is_up and result.b.is_up and result.b.role == :standby and result.b.silence == 0
   claim every job: Job {
     not knows(result.a, job) and not knows(result.b, job) and result.printer.copies_of(job) == 0
@@ -125,6 +148,24 @@ pub fn Simulation.run(edit self, command: Command) -> Text {
       :event(name, event) => released(old self, name, event)
       else => []
     }
+
+  // The replies that P6 goes by are those that the printer sent, each to the message delivered.
+  claim @replies
+    == old @replies + match command {
+      :deliver(number) => replied(old self, number)
+      else => []
+    }
+
+  // P6, and its converse: a job becomes `held` exactly when it's `sent`, and its running spooler
+  // gets an UNSEEN that isn't old.
+  claim every name: SpoolerName, job: Job {
+    before = spooler_of(old self, name)
+    (before.jobs.state(job) != :held and spooler_of(self, name).jobs.state(job) == :held)
+      == (before.is_up
+        and before.jobs.state(job) == :sent
+        and command is :deliver(number)
+        and is_fresh_unseen(old self, node_of(name), job, number))
+  }
 
   match command {
     :event(name, event) => @step(name, event)
@@ -166,6 +207,7 @@ fn Simulation.deliver(edit self, number: Int) -> Text {
       }
 
       prove every job: Job { @printer.copies_of(job) >= (old @printer).copies_of(job) }
+      @replies = proof_only(@replies + [Reply { number: @network.size + 1, request: number }])
       line = post(edit @network, :p, outcome)
       proof delivery_counts_once(old @network, old @printer, @printer, number)
       proof sending_prints_nothing(old @network, @network, @printer)

@@ -1,6 +1,12 @@
 // The terms that the claims about a whole run use.
 part of simulation
 
+// A successful release, and how many messages had been sent before it.
+spec data Release { node: Node, job: Job, sent_before: Int }
+
+// The printer sent the message with this number in reply to the one numbered `request`.
+spec data Reply { number: Int, request: Int }
+
 spec fn knows(node: Spooler, job: Job) -> Bool { node.jobs.state(job) is not none }
 
 spec fn is_beyond_copying(a: Spooler, job: Job) -> Bool {
@@ -34,10 +40,55 @@ spec fn node_of(name: SpoolerName) -> Node {
   if name == :a { :a } else { :b }
 }
 
-// The job that the event releases, if it does.
-spec fn released(run: Simulation, name: SpoolerName, event: Event) -> [Job] {
-  node = if name == :a { run.a } else { run.b }
-  if event is :release(job) and node.is_up and node.jobs.state(job) == :held { [job] } else { [] }
+spec fn spooler_of(run: Simulation, name: SpoolerName) -> Spooler {
+  if name == :a { run.a } else { run.b }
+}
+
+// The release that the event makes, if it does.
+spec fn released(run: Simulation, name: SpoolerName, event: Event) -> [Release] {
+  node = spooler_of(run, name)
+  if event is :release(job) and node.is_up and node.jobs.state(job) == :held {
+    [Release { node: node_of(name), job, sent_before: run.network.size }]
+  } else {
+    []
+  }
+}
+
+spec fn releases_of(releases: [Release], job: Job) -> Int {
+  releases.count(release => release.job == job)
+}
+
+// The printer's reply to the delivery of this message, if it's the recipient.
+spec fn replied(run: Simulation, request: Int) -> [Reply] {
+  is_for_printer = run.network.get(request - 1) is some(envelope) and envelope.to == :p
+  if is_for_printer { [Reply { number: run.network.size + 1, request }] } else { [] }
+}
+
+// The node has released the job since the message with this number was sent.
+spec fn is_before_release(releases: [Release], node: Node, job: Job, number: Int) -> Bool {
+  any release in releases {
+    release.node == node and release.job == job and number <= release.sent_before
+  }
+}
+
+// R6 in the spec's own terms, which don't mention the counts that messages carry: this message is
+// an UNSEEN that answers a QUERY which the node sent after all its releases of the job.
+spec fn is_fresh_unseen(run: Simulation, node: Node, job: Job, number: Int) -> Bool {
+  run.network.get(number - 1) is some(envelope)
+    and envelope.to == node
+    and envelope.message is :about(:unseen(_), named)
+    and named == job
+    and any reply in run.replies {
+      reply.number == number and not is_before_release(run.releases, node, job, reply.request)
+    }
+}
+
+spec fn echoes(reply: Envelope, request: Envelope) -> Bool {
+  if reply.message is :about(:unseen(count), job) {
+    request.from == reply.to and request.message == :about(:query(count), job)
+  } else {
+    true
+  }
 }
 
 spec fn sent_since(before: Simulation, after: Simulation) -> [Envelope] {
@@ -106,8 +157,8 @@ spec fn prints_delivered(network: [Envelope], printer: Printer, job: Job) -> Int
 }
 
 // The job's PRINTs that no release accounts for.
-spec fn automatic_prints(network: [Envelope], releases: [Job], job: Job) -> Int {
-  prints_sent(network, job) - releases.count_of(job)
+spec fn automatic_prints(network: [Envelope], releases: [Release], job: Job) -> Int {
+  prints_sent(network, job) - releases_of(releases, job)
 }
 
 spec fn has_grant(network: [Envelope], job: Job) -> Bool { carries(network, :about(:grant, job)) }
