@@ -176,6 +176,52 @@ pub fn Simulation.run(edit self, command: Command) -> Text {
   }
 }
 
+// P7. The four states are those before and after a tick and two deliveries, as `run` relates them.
+pub proof fn held_job_on_paper_finishes(
+  start: Simulation,
+  ticked: Simulation,
+  asked: Simulation,
+  end: Simulation,
+  name: SpoolerName,
+  job: Job,
+  query: Int,
+) {
+  require spooler_of(start, name).is_up and spooler_of(start, name).jobs.state(job) == :held
+  require start.printer.copies_of(job) >= 1
+  require spooler_acted(start, name, :tick, ticked)
+
+  // The tick asks the printer.
+  claim any envelope in sent_since(start, ticked) { is_query(envelope, node_of(name), job) }
+
+  // Delivering that QUERY, and then the reply, finishes the job and prints nothing.
+  claim if ticked.network.get(query - 1) is some(envelope)
+      and is_query(envelope, node_of(name), job)
+      and was_delivered(ticked, query, asked)
+      and was_delivered(asked, asked.network.size, end) {
+    spooler_of(end, name).jobs.state(job) == :done
+      and end.printer.copies_of(job) == start.printer.copies_of(job)
+  }
+
+  spec node = spooler_of(start, name)
+  spec kind = Kind.query(node.release_count(job))
+  prove node.role != :standby
+  prove must_send(node, :tick, kind, job)
+  prove carries(sent_since(start, ticked), :about(kind, job))
+  prove every envelope in sent_since(start, ticked) {
+    ticked.network.has(envelope) and envelope.from == node_of(name)
+  }
+
+  prove every envelope in sent_since(start, ticked) { is_still_true(envelope, ticked.a, ticked.b) }
+  prove spooler_of(ticked, name).is_up and spooler_of(ticked, name).jobs.state(job) == :held
+  if ticked.network.get(query - 1) is some(envelope)
+      and is_query(envelope, node_of(name), job)
+      and was_delivered(ticked, query, asked) {
+    prove asked.printer.copies_of(job) == start.printer.copies_of(job)
+    prove asked.network.get(asked.network.size - 1)
+      == Envelope { from: :p, to: node_of(name), message: :about(:done, job) }
+  }
+}
+
 fn Simulation.step(edit self, name: SpoolerName, event: Event) -> Text {
   proved require if event is :receive(from, message) {
     @network.has(Envelope { from, to: node_of(name), message })

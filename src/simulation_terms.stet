@@ -83,6 +83,13 @@ spec fn is_fresh_unseen(run: Simulation, node: Node, job: Job, number: Int) -> B
     }
 }
 
+spec fn is_query(envelope: Envelope, from: Node, job: Job) -> Bool {
+  envelope.from == from
+    and envelope.to == :p
+    and envelope.message is :about(:query(_), named)
+    and named == job
+}
+
 spec fn echoes(reply: Envelope, request: Envelope) -> Bool {
   if reply.message is :about(:unseen(count), job) {
     request.from == reply.to and request.message == :about(:query(count), job)
@@ -128,6 +135,9 @@ spec fn was_delivered(before: Simulation, number: Int, after: Simulation) -> Boo
       and (every other: Int {
         after.printer.has_printed(other)
           == (before.printer.has_printed(other) or (other == number and kind == :print))
+      })
+      and (kind == :print or every other: Job {
+        after.printer.copies_of(other) == before.printer.copies_of(other)
       })
       and sent_since(before, after) == [
         Envelope {
