@@ -204,14 +204,8 @@ pub proof fn held_job_on_paper_finishes(
 
   spec node = spooler_of(start, name)
   spec kind = Kind.query(node.release_count(job))
-  prove node.role != :standby
-  prove must_send(node, :tick, kind, job)
   prove carries(sent_since(start, ticked), :about(kind, job))
-  prove every envelope in sent_since(start, ticked) {
-    ticked.network.has(envelope) and envelope.from == node_of(name)
-  }
 
-  prove every envelope in sent_since(start, ticked) { is_still_true(envelope, ticked.a, ticked.b) }
   prove spooler_of(ticked, name).is_up and spooler_of(ticked, name).jobs.state(job) == :held
   if ticked.network.get(query - 1) is some(envelope)
       and is_query(envelope, node_of(name), job)
