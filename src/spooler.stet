@@ -1,4 +1,4 @@
-// The step function of a spooler, A or B. The numbers R1 to R12 and P1 to P5 refer to SPEC.md.
+// The step function of a spooler, A or B. The numbers R1 to R12 and P1 to P7 refer to SPEC.md.
 part spooler_terms
 
 import ./jobs { Jobs, State }
