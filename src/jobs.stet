@@ -9,7 +9,7 @@ pub table State | is_pending: Bool {
   granted       | true
   sent          | true
   held          | true
-  moved         | false
+  moved         | true
   done          | false
 }
 

@@ -266,6 +266,27 @@ test "a crashed A keeps its jobs, and retries them in order" with scenarios {
     """)
 }
 
+test "A asks about a moved job until it's printed, and never holds it" with scenarios {
+  expect_transcript("""
+    tick B:      standby
+    tick B:      standby
+    tick B:      active
+    submit A j:  copying | 1 A>B COPY j
+    deliver 1:   sent | 2 B>P PRINT j | 3 B>A MOVED j
+    deliver 3:   moved
+    tick A:      primary | 4 A>B BEAT | 5 A>P QUERY j
+    deliver 5:   ok | 6 P>A UNSEEN j
+    deliver 6:   moved
+    release A j: refused
+    deliver 2:   ok | 7 P>B DONE j
+    deliver 5:   ok | 8 P>A DONE j
+    deliver 8:   done | 9 A>B DONE j
+    deliver 9:   done
+    tick A:      primary | 10 A>B BEAT
+    show P:      printer j=1
+    """)
+}
+
 test "a missing message stops the run" with scenarios {
   expect_run("show B\ndeliver 1\nshow A\n", CommandResult {
     exit_code: 1,

@@ -97,7 +97,7 @@ fn Model.tick(edit self, name: Str) -> Text {
     for job in jobs {
       if @state("A", job) == "copying" { @send("A", "B", "COPY", job) }
       if @state("A", job) == "claiming" { @send("A", "B", "CLAIM", job) }
-      if @state("A", job) is "sent" | "held" { @send("A", "P", "QUERY", job) }
+      if @state("A", job) is "sent" | "held" | "moved" { @send("A", "P", "QUERY", job) }
     }
   } else if @nodes["B"].role == "active" {
     for job in jobs {

@@ -167,7 +167,7 @@ fn Spooler.tick(edit self) -> Outcome {
   Outcome { answer: :role(@role), sends }
 }
 
-// R7. A job that's `sent` or `held` is only asked about, since its PRINT may still arrive.
+// R7. A job that's `sent`, `held` or `moved` is only asked about, since its PRINT may still arrive.
 fn Spooler.retries(self) -> List<Send> {
   claim every job: Job { print_count(result, job) == 0 }
   claim every sent in result {
@@ -185,7 +185,7 @@ fn Spooler.retries(self) -> List<Send> {
   @jobs.pending_in_order().filter_map(job => match @jobs.state(job) {
     :copying if @role == :primary => send(:b, :copy, job)
     :claiming if @role == :primary => send(:b, :claim, job)
-    :sent | :held => send(:p, :query(@release_count(job)), job)
+    :sent | :held | :moved => send(:p, :query(@release_count(job)), job)
     else => none
   })
 }

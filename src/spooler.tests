@@ -79,6 +79,7 @@ test "A's tick sends a beat, and then retries its jobs in order" {
     send(:b, :claim, "claiming"),
     send(:b, :copy, "copying"),
     send(:p, :query(0), "held"),
+    send(:p, :query(0), "moved"),
     send(:p, :query(0), "sent"),
   ]
 }

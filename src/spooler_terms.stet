@@ -26,7 +26,7 @@ pub spec fn stands_behind(sender: Spooler, message: Message) -> Bool {
     :grant => sender.role == :standby and state == :granted
     :moved => sender.role == :active and state is not none
     :print => state == :sent
-    :query(releases) => state is :sent | :held and releases == sender.release_count(job)
+    :query(releases) => state is :sent | :held | :moved and releases == sender.release_count(job)
     :done => state == :done
     :unseen(_) => false
   }
@@ -91,7 +91,7 @@ spec fn must_retry(node: Spooler, kind: Kind, job: Job) -> Bool {
   match kind {
     :copy => node.role == :primary and state == :copying
     :claim => node.role == :primary and state == :claiming
-    :query(releases) => state is :sent | :held and releases == node.release_count(job)
+    :query(releases) => state is :sent | :held | :moved and releases == node.release_count(job)
     else => false
   }
 }
