@@ -1,23 +1,32 @@
 // One spooler's jobs.
 import ./protocol { Job }
 
-// A job is pending while its spooler's next sweep (a tick, or the takeover) has work to do for it.
-pub table State | is_pending: Bool {
-  copying       | true
-  claiming      | true
-  queued        | true
-  granted       | true
-  sent          | true
-  held          | true
-  moved         | true
-  done          | false
+// A job is pending while each tick of its spooler sends a message about it. A backup is a job that
+// the standby keeps for A, and only acts on when it takes over.
+pub table State | is_pending: Bool | is_backup: Bool {
+  copying       | true             | false
+  claiming      | true             | false
+  queued        | false            | true
+  granted       | false            | true
+  sent          | true             | false
+  held          | true             | false
+  moved         | true             | false
+  done          | false            | false
 }
 
-// Jobs are never removed, so the pending ones are also kept apart. That way a tick doesn't get
-// slower as finished jobs pile up.
-pub type Jobs { states: Map<Job, State> = Map(), pending: Set<Job> = Set() }
+// Jobs are never removed, so the pending ones and the backups are also kept apart. That way a tick
+// only looks at the jobs that it sends a message about, however many others pile up.
+pub type Jobs {
+  states: Map<Job, State> = Map(),
+  pending: Set<Job> = Set(),
+  backups: Set<Job> = Set(),
+}
   claim every job: Job {
     @pending.has(job) == (@states.get(job) is some(state) and state.is_pending)
+  }
+
+  claim every job: Job {
+    @backups.has(job) == (@states.get(job) is some(state) and state.is_backup)
   }
 
 pub fn Jobs.new() -> Jobs { Jobs {} }
@@ -30,6 +39,7 @@ pub fn Jobs.set(edit self, job: Job, state: State) {
 
   @states[job] = state
   if state.is_pending { @pending.add(job) } else { @pending.swap_remove(job) }
+  if state.is_backup { @backups.add(job) } else { @backups.swap_remove(job) }
 }
 
 pub fn Jobs.pending_in_order(self) -> List<Job> {
@@ -42,6 +52,18 @@ pub fn Jobs.pending_in_order(self) -> List<Job> {
   }
 
   @pending.keys().sorted()
+}
+
+pub fn Jobs.unfinished_in_order(self) -> List<Job> {
+  claim every job: Job {
+    result.has(job) == (@state(job) is some(state) and state != :done)
+  }
+
+  claim every i in 0..result.size {
+    every j in 0..i { result[j] != result[i] }
+  }
+
+  (@pending.keys() + @backups.keys()).sorted()
 }
 
 pub fn Jobs.in_order(self) -> List<(Job, State)> {
@@ -71,4 +93,12 @@ test "a job stays on the pending list when it's held or sent again, and leaves w
 
   jobs.set("j", :done)
   expect jobs.pending_in_order().is_empty()
+}
+
+test "a backup isn't pending, but is listed once among the unfinished jobs" {
+  var jobs = Jobs()
+  for job in ["d", "c", "b", "a"] { jobs.set(job, :queued) }
+  for (job, state) in [("a", State.granted), ("b", :sent), ("d", :done)] { jobs.set(job, state) }
+  expect jobs.pending_in_order() == ["b"]
+  expect jobs.unfinished_in_order() == ["a", "b", "c"]
 }

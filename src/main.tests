@@ -287,6 +287,25 @@ test "A asks about a moved job until it's printed, and never holds it" with scen
     """)
 }
 
+test "a standby that was never active replies MOVED about a done job" with scenarios {
+  expect_transcript("""
+    submit A j: copying | 1 A>B COPY j
+    deliver 1:  queued | 2 B>A STORED j
+    deliver 2:  claiming | 3 A>B CLAIM j
+    deliver 3:  granted | 4 B>A GRANT j
+    deliver 4:  sent | 5 A>P PRINT j
+    deliver 5:  ok | 6 P>A DONE j
+    deliver 6:  done | 7 A>B DONE j
+    deliver 7:  done
+    deliver 1:  done | 8 B>A MOVED j
+    deliver 3:  done | 9 B>A MOVED j
+    deliver 8:  done
+    tick B:     standby
+    show A:     primary j=done
+    show P:     printer j=1
+    """)
+}
+
 test "a missing message stops the run" with scenarios {
   expect_run("show B\ndeliver 1\nshow A\n", CommandResult {
     exit_code: 1,

@@ -99,16 +99,16 @@ fn Model.tick(edit self, name: Str) -> Text {
       if @state("A", job) == "claiming" { @send("A", "B", "CLAIM", job) }
       if @state("A", job) is "sent" | "held" | "moved" { @send("A", "P", "QUERY", job) }
     }
-  } else if @nodes["B"].role == "active" {
-    for job in jobs {
-      if @state("B", job) is "sent" | "held" { @send("B", "P", "QUERY", job) }
-    }
   } else {
-    @nodes["B"].silence += 1
-    if @nodes["B"].silence == 3 {
-      @nodes["B"].role = "active"
-      for job in jobs {
-        state = @state("B", job)
+    if @nodes["B"].role == "standby" {
+      @nodes["B"].silence += 1
+      if @nodes["B"].silence == 3 { @nodes["B"].role = "active" }
+    }
+
+    for job in jobs {
+      state = @state("B", job)
+      if state is "sent" | "held" { @send("B", "P", "QUERY", job) }
+      if @nodes["B"].role == "active" {
         if state == "queued" { @send("B", "P", "PRINT", job) }
         if state == "granted" { @send("B", "P", "QUERY", job) }
         if state is "queued" | "granted" { @set("B", job, "sent") }
@@ -134,7 +134,9 @@ fn Model.deliver(edit self, number: Int) -> Text {
 
   role = @nodes[to].role
   state = @state(to, job)
-  if role == "standby" and kind == "COPY" {
+  if role == "standby" and kind is "COPY" | "CLAIM" and state is "sent" | "held" | "done" {
+    @send("B", "A", "MOVED", job)
+  } else if role == "standby" and kind == "COPY" {
     if state == "unknown" { @set("B", job, "queued") }
     @send("B", "A", "STORED", job)
   } else if role == "standby" and kind == "CLAIM" and state is "queued" | "granted" {

@@ -53,10 +53,11 @@ pub fn Spooler.step(edit self, event: Event) -> Outcome {
     is_copy = receives(old self, event, :copy, job)
     is_claim = receives(old self, event, :claim, job)
     may_grant = (old self).jobs.state(job) is :queued | :granted
-    has_message(result.sends, :stored, job) == (old @role == :standby and is_copy)
+    is_own = is_own_job(old self, job)
+    has_message(result.sends, :stored, job) == (old @role == :standby and is_copy and not is_own)
       and has_message(result.sends, :grant, job)
         == (old @role == :standby and is_claim and may_grant)
-      and has_message(result.sends, :moved, job) == (old @role == :active and (is_copy or is_claim))
+      and has_message(result.sends, :moved, job) == (is_own and (is_copy or is_claim))
   }
 
   // No job is left waiting for a message that's never sent, however many jobs there are.
@@ -194,7 +195,7 @@ fn Spooler.retries(self) -> List<Send> {
 fn Spooler.count_silence(edit self) -> List<Send> {
   if @silence + 1 == takeover_silence { return @take_over() }
   @silence += 1
-  []
+  @retries()
 }
 
 // A may have printed a job that was granted, so only one that wasn't is safe to print.
@@ -212,29 +213,28 @@ fn Spooler.take_over(edit self) -> List<Send> {
     before = (old self).jobs.state(job)
     @jobs.state(job) == after_takeover(before)
       and print_count(result, job) == if before == :queued { 1 } else { 0 }
-      and has_message(result, :query(@release_count(job)), job) == (before == :granted)
+      and has_message(result, :query(@release_count(job)), job)
+        == (before is :granted | :sent | :held)
   }
 
   @role = :active
-  pending = @jobs.pending_in_order()
+  unfinished = @jobs.unfinished_in_order()
   var sends = List<Send>()
-  for at, job in pending {
+  for at, job in unfinished {
     invariant every other: Job {
       before = (old self).jobs.state(other)
-      is_swept = pending[..at].has(other)
+      is_swept = unfinished[..at].has(other)
       @jobs.state(other) == (if is_swept { after_takeover(before) } else { before })
         and print_count(sends, other) == if is_swept and before == :queued { 1 } else { 0 }
         and has_message(sends, :query(@release_count(other)), other)
-          == (is_swept and before == :granted)
+          == (is_swept and before is :granted | :sent | :held)
     }
 
-    kind: Kind = match @jobs.state(job) {
-      :queued => :print
-      :granted => :query(@release_count(job))
-      else => continue
-    }
-
-    sends.append(@advance(job, :sent, :p, kind))
+    sends.append(match @jobs.state(job) {
+      :queued => @advance(job, :sent, :p, :print)
+      :granted => @advance(job, :sent, :p, :query(@release_count(job)))
+      else => [send(:p, :query(@release_count(job)), job)]
+    })
   }
 
   sends
@@ -250,6 +250,7 @@ fn Spooler.receive(edit self, from: Node, message: Message) -> Outcome {
 fn Spooler.react(edit self, kind: Kind, job: Job) -> List<Send> {
   match (@role, kind, @jobs.state(job)) {
     // R3
+    (:standby, :copy | :claim, :sent | :held | :done) => [send(:a, :moved, job)]
     (:standby, :copy, none) => @advance(job, :queued, :a, :stored)
     (:standby, :copy, some(_)) => [send(:a, :stored, job)]
     (:standby, :claim, :queued | :granted) => @advance(job, :granted, :a, :grant)

@@ -33,8 +33,8 @@ test "standby B stores and grants, and replies again to a repeated message" {
   expect b.step(from(:a, :claim)) == sending(:granted, :a, :grant)
   expect b.step(from(:a, :claim)) == sending(:granted, :a, :grant)
   expect b.step(from(:a, :done)) == silent(:done)
-  expect b.step(from(:a, :copy)) == sending(:done, :a, :stored)
-  expect b.step(from(:a, :claim)) == silent(:done)
+  expect b.step(from(:a, :copy)) == sending(:done, :a, :moved)
+  expect b.step(from(:a, :claim)) == sending(:done, :a, :moved)
 }
 
 test "a job that the printer hasn't seen is held until it's released" {
@@ -136,4 +136,36 @@ test "active B prints a new job itself, and tells A that it has moved" {
   expect b.step(:submit("j")) == silent(:sent)
   expect b.step(:submit("k")).sends == [send(:p, :print, "k")]
   expect b.step(from(:p, :done)) == silent(:done)
+}
+
+test "standby B replies only MOVED about a job that it has taken on" {
+  state = each(State.sent, :held, :done)
+  var b = Spooler.standby().holding(state)
+  expect b.step(from(:a, each(:copy, :claim))) == sending(state, :a, :moved)
+  expect b.step(:submit("j")) == Outcome { answer: :role(:standby) }
+}
+
+test "standby B asks about a job that it has taken on, and holds, releases and finishes it" {
+  var b = Spooler.standby().holding(:sent)
+  b.jobs.set("k", each(:queued, :granted))
+  expect b.step(:tick) == Outcome { answer: :role(:standby), sends: [send(:p, :query(0), "j")] }
+  expect b.step(from(:p, :unseen(0))) == silent(:held)
+  expect b.step(:tick) == Outcome { answer: :role(:standby), sends: [send(:p, :query(0), "j")] }
+  expect b.step(:release("j")) == sending(:sent, :p, :print)
+  expect b.step(from(:p, :unseen(0))) == silent(:sent)
+  expect b.step(from(:p, :done)) == silent(:done)
+}
+
+test "a takeover sends one message for each unfinished job, and leaves a held one held" {
+  var b = Spooler.standby()
+  b.tick_twice()
+  for state in [State.sent, :queued, :held, :granted, :done] { b.jobs.set(state.name, state) }
+  expect b.step(:tick).sends == [
+    send(:p, :query(0), "granted"),
+    send(:p, :query(0), "held"),
+    send(:p, :print, "queued"),
+    send(:p, :query(0), "sent"),
+  ]
+
+  expect b.jobs.in_order().map(((_, state)) => state) == [:done, :sent, :held, :sent, :sent]
 }

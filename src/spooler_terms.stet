@@ -24,7 +24,7 @@ pub spec fn stands_behind(sender: Spooler, message: Message) -> Bool {
     :stored => sender.role == :standby and state is not none
     :claim => state == :claiming
     :grant => sender.role == :standby and state == :granted
-    :moved => sender.role == :active and state is not none
+    :moved => is_own_job(sender, job) and state is not none
     :print => state == :sent
     :query(releases) => state is :sent | :held | :moved and releases == sender.release_count(job)
     :done => state == :done
@@ -42,6 +42,11 @@ pub spec fn has_beat(sends: [Send]) -> Bool {
 
 pub spec fn receives(node: Spooler, event: Event, kind: Kind, job: Job) -> Bool {
   node.is_up and event is :receive(_, message) and message == :about(kind, job)
+}
+
+// B sees this job through itself: it's in charge of all jobs, or has taken this one on (R3 and R9).
+spec fn is_own_job(node: Spooler, job: Job) -> Bool {
+  node.role == :active or (node.role == :standby and node.jobs.state(job) is :sent | :held | :done)
 }
 
 // This is the third tick of silence.
@@ -67,15 +72,16 @@ spec fn must_print(node: Spooler, event: Event, job: Job) -> Bool {
 pub spec fn must_send(node: Spooler, event: Event, kind: Kind, job: Job) -> Bool {
   state = node.jobs.state(job)
   is_a = node.role == :primary
-  is_retry = event is :tick and node.role != :standby and must_retry(node, kind, job)
+  is_retry = event is :tick and must_retry(node, kind, job)
   node.is_up
     and (is_retry or match kind {
       :copy => is_a and event == :submit(job) and state is none
-      :stored => node.role == :standby and receives(node, event, :copy, job)
+      :stored =>
+        node.role == :standby and receives(node, event, :copy, job) and not is_own_job(node, job)
       :claim => is_a and receives(node, event, :stored, job) and state == :copying
       :grant =>
         node.role == :standby and receives(node, event, :claim, job) and state is :queued | :granted
-      :moved => node.role == :active
+      :moved => is_own_job(node, job)
         and (receives(node, event, :copy, job) or receives(node, event, :claim, job))
       :print => must_print(node, event, job)
       :query(releases) =>
