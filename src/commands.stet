@@ -22,6 +22,7 @@ pub fn parse(line: [u8]) -> Command? {
     ["submit", name, job] => :event(parse_spooler(name), :submit(parse_job(job)))
     ["release", name, job] => :event(parse_spooler(name), :release(parse_job(job)))
     ["tick", name] => :event(parse_spooler(name), :tick)
+    ["failback", name] => :event(parse_spooler(name), :failback)
     ["crash", name] => :event(parse_spooler(name), :crash)
     ["restart", name] => :event(parse_spooler(name), :restart)
     ["deliver", number] => :deliver(parse_number(number))
@@ -53,6 +54,7 @@ test "each event is read" {
   expect parse("submit A j-1") == :event(:a, :submit("j-1"))
   expect parse("release B j") == :event(:b, :release("j"))
   expect parse("tick A") == :event(:a, :tick)
+  expect parse("failback B") == :event(:b, :failback)
   expect parse("crash B") == :event(:b, :crash)
   expect parse("restart A") == :event(:a, :restart)
   expect parse("deliver 999999999") == :deliver(999_999_999)

@@ -306,6 +306,91 @@ test "a standby that was never active replies MOVED about a done job" with scena
     """)
 }
 
+test "after a failback A prints new jobs, and B can take over again" with scenarios {
+  expect_transcript("""
+    tick B:     standby
+    tick B:     standby
+    tick B:     active
+    failback B: returning | 1 B>A OFFER
+    show B:     returning
+    deliver 1:  primary | 2 A>B ACCEPT
+    deliver 2:  standby
+    submit B j: standby
+    submit A j: copying | 3 A>B COPY j
+    deliver 3:  queued | 4 B>A STORED j
+    deliver 4:  claiming | 5 A>B CLAIM j
+    deliver 5:  granted | 6 B>A GRANT j
+    deliver 6:  sent | 7 A>P PRINT j
+    deliver 7:  ok | 8 P>A DONE j
+    submit A k: copying | 9 A>B COPY k
+    deliver 9:  queued | 10 B>A STORED k
+    crash A:    ok
+    tick B:     standby
+    tick B:     standby
+    tick B:     active | 11 B>P QUERY j | 12 B>P PRINT k
+    deliver 11: ok | 13 P>B DONE j
+    deliver 12: ok | 14 P>B DONE k
+    show P:     printer j=1 k=1
+    """)
+}
+
+test "only active B fails back, and it gives up if A stays silent" with scenarios {
+  expect_transcript("""
+    failback A: refused
+    failback B: refused
+    tick B:     standby
+    tick B:     standby
+    tick B:     active
+    crash A:    ok
+    failback A: down
+    crash B:    ok
+    failback B: down
+    restart B:  ok
+    failback B: returning | 1 B>A OFFER
+    failback B: refused
+    deliver 1:  down
+    submit B j: sent | 2 B>P PRINT j
+    tick B:     returning | 3 B>A OFFER | 4 B>P QUERY j
+    tick B:     returning | 5 B>A OFFER | 6 B>P QUERY j
+    tick B:     active | 7 B>P QUERY j
+    restart A:  ok
+    deliver 3:  primary | 8 A>B ACCEPT
+    deliver 8:  active
+    show B:     active j=sent
+    """)
+}
+
+test "an ACCEPT is old by when its OFFER was sent, and stays old after a crash" with scenarios {
+  expect_transcript("""
+    tick B:     standby
+    tick B:     standby
+    tick B:     active
+    failback B: returning | 1 B>A OFFER
+    deliver 1:  primary | 2 A>B ACCEPT
+    deliver 2:  standby
+    tick B:     standby
+    tick B:     standby
+    tick B:     active
+    deliver 2:  active
+    failback B: returning | 3 B>A OFFER
+    tick B:     returning | 4 B>A OFFER
+    tick B:     returning | 5 B>A OFFER
+    deliver 2:  returning
+    tick B:     returning | 6 B>A OFFER
+    deliver 1:  primary | 7 A>B ACCEPT
+    deliver 7:  returning
+    tick B:     returning | 8 B>A OFFER
+    tick B:     returning | 9 B>A OFFER
+    crash B:    ok
+    restart B:  ok
+    tick B:     returning | 10 B>A OFFER
+    deliver 2:  returning
+    deliver 4:  primary | 11 A>B ACCEPT
+    deliver 11: standby
+    deliver 11: standby
+    """)
+}
+
 test "a missing message stops the run" with scenarios {
   expect_run("show B\ndeliver 1\nshow A\n", CommandResult {
     exit_code: 1,
@@ -319,6 +404,14 @@ test "a malformed line stops the run, and blank lines count toward its number" w
     exit_code: 2,
     stdout: "printer\n",
     stderr: "line 3: malformed\n",
+  })
+}
+
+test "a failback at the printer is malformed" with scenarios {
+  expect_run("show B\nfailback P\n", CommandResult {
+    exit_code: 2,
+    stdout: "standby\n",
+    stderr: "line 2: malformed\n",
   })
 }
 
@@ -370,7 +463,7 @@ test "command-line arguments are ignored" with scenarios {
 fn random_line(edit rng: random.Rng, message_count: Int) -> Text {
   node = ["A", "B"][rng.below(2)]
   job = ["b", "a-1", "a", "10", "9"][rng.below(5)]
-  match rng.below(40) {
+  match rng.below(42) {
     0..=3 => "submit {node} {job}"
     4..=8 => "release {node} {job}"
     9..=10 => "tick A"
@@ -379,8 +472,9 @@ fn random_line(edit rng: random.Rng, message_count: Int) -> Text {
     16..=18 => "restart {node}"
     19 => "show {node}"
     20 => "show P"
+    21..=22 => "failback {node}"
     _ if message_count == 0 => "submit A {job}"
-    21..=24 => "deliver {1 + rng.below(message_count)}"
+    23..=26 => "deliver {1 + rng.below(message_count)}"
     else => "deliver {message_count - rng.below(min(message_count, 3))}"
   }
 }

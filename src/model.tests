@@ -16,7 +16,8 @@ pub type Model {
     Map.of_pairs([("A", ModelNode { role: "primary" }), ("B", ModelNode { role: "standby" })]),
   messages: List<ModelMessage> = [],
   printed: Map<Int, Text> = Map(),  // The job of each PRINT that has been delivered, by number.
-  answered: Map<Int, Int> = Map(),  // The message that each of P's replies answers, by number.
+  answered: Map<Int, Int> = Map(),  // What each ACCEPT or reply of P's answers, by number.
+  failed_back_after: Int = 0,       // The last message before the latest failback.
 }
 
 pub fn Model.new() -> Model { Model {} }
@@ -57,6 +58,14 @@ fn Model.answer(edit self, words: [Str]) -> Text {
       "sent"
     }
     ["tick", name] => @tick(name)
+    ["failback", name] => {
+      if @nodes[name].role != "active" { return "refused" }
+      @nodes["B"].role = "returning"
+      @nodes["B"].silence = 0
+      @failed_back_after = @messages.size
+      @send("B", "A", "OFFER", "")
+      "returning"
+    }
     else => panic("not an event")
   }
 }
@@ -100,9 +109,10 @@ fn Model.tick(edit self, name: Str) -> Text {
       if @state("A", job) is "sent" | "held" | "moved" { @send("A", "P", "QUERY", job) }
     }
   } else {
-    if @nodes["B"].role == "standby" {
+    if @nodes["B"].role is "standby" | "returning" {
       @nodes["B"].silence += 1
       if @nodes["B"].silence == 3 { @nodes["B"].role = "active" }
+      if @nodes["B"].role == "returning" { @send("B", "A", "OFFER", "") }
     }
 
     for job in jobs {
@@ -131,6 +141,17 @@ fn Model.deliver(edit self, number: Int) -> Text {
   if @nodes[to].is_down { return "down" }
   if from == "A" { @nodes[to].silence = 0 }
   if kind == "BEAT" { return "ok" }
+  if kind == "OFFER" {
+    @send("A", "B", "ACCEPT", "")
+    @answered[@messages.size] = number
+    return "primary"
+  }
+
+  if kind == "ACCEPT" {
+    is_old = @answered[number] <= @failed_back_after
+    if @nodes["B"].role == "returning" and not is_old { @nodes["B"].role = "standby" }
+    return @nodes["B"].role
+  }
 
   role = @nodes[to].role
   state = @state(to, job)
@@ -142,7 +163,7 @@ fn Model.deliver(edit self, number: Int) -> Text {
   } else if role == "standby" and kind == "CLAIM" and state is "queued" | "granted" {
     @set("B", job, "granted")
     @send("B", "A", "GRANT", job)
-  } else if role == "active" and kind is "COPY" | "CLAIM" {
+  } else if role is "active" | "returning" and kind is "COPY" | "CLAIM" {
     _ = @submit("B", job)
     @send("B", "A", "MOVED", job)
   } else if to == "A" and kind == "STORED" and state == "copying" {

@@ -39,7 +39,9 @@ pub table Kind.label(self) -> Str {
   :unseen(_) => "UNSEEN"
 }
 
-pub type Message = beat | about(Kind, Job)
+// An OFFER carries the number of B's successful failbacks, and ACCEPT hands that back, so that an
+// old one can be told apart (R14).
+pub type Message = beat | offer(failbacks: Int) | accept(failbacks: Int) | about(Kind, Job)
 
 pub data Send { to: Node, message: Message }
 

@@ -5,7 +5,7 @@ import ./commands { Command, SpoolerName }
 import ./printer { Printer }
 import ./protocol { Job, Kind, Message, Node, Send }
 import ./spooler {
-  Answer, Event, Outcome, Spooler, follows_rules, has_message, must_beat, must_send, print_count,
+  Answer, Event, Outcome, Spooler, follows_rules, has_message, must_send, must_signal, print_count,
 }
 
 data Envelope { from: Node, to: Node, message: Message }
@@ -274,6 +274,8 @@ fn post(edit network: List<Envelope>, from: Node, take outcome: Outcome) -> Text
     line.add(" | {network.size + 1} {from.label}>{to.label} ")
     match message {
       :beat => line.add("BEAT")
+      :offer(_) => line.add("OFFER")
+      :accept(_) => line.add("ACCEPT")
       :about(kind, job) => line.add("{kind.label()} {job}")
     }
 

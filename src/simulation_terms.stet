@@ -118,7 +118,9 @@ spec fn spooler_acted(
     and (if name == :a { identical(after.b, before.b) } else { identical(after.a, before.a) })
     and identical(after.printer, before.printer)
     and (every envelope in sent { envelope.from == node_of(name) })
-    and carries(sent, :beat) == must_beat(node, event)
+    and (every message: Message {
+      message is :about(_, _) or carries(sent, message) == must_signal(node, event, message)
+    })
     and every kind: Kind, job: Job {
       carries(sent, :about(kind, job)) == must_send(node, event, kind, job)
     }

@@ -1,17 +1,24 @@
-// The step function of a spooler, A or B. The numbers R1 to R12 and P1 to P7 refer to SPEC.md.
+// The step function of a spooler, A or B. The numbers R1 to R15 and P1 to P9 refer to SPEC.md.
 part spooler_terms
 
 import ./jobs { Jobs, State }
 import ./protocol { Job, Kind, Message, Node, Send }
 
-// The standby takes over on this many ticks without a message from A.
+// Standby or returning B becomes active on this many ticks without a message from A.
 const takeover_silence = 3
 
 type Silence = Int where 0 <= it < takeover_silence
 
-pub type Role = primary | standby | active
+pub type Role = primary | standby | active | returning
 
-pub type Event = submit(Job) | release(Job) | tick | crash | restart | receive(from: Node, Message)
+pub type Event =
+  | submit(Job)
+  | release(Job)
+  | tick
+  | failback
+  | crash
+  | restart
+  | receive(from: Node, Message)
 
 pub type Answer =
   | ok
@@ -28,6 +35,7 @@ pub type Spooler {
   pub readonly is_up: Bool = true,
   pub readonly silence: Silence = 0,
   pub readonly jobs: Jobs = Jobs(),
+  pub readonly failbacks: Int = 0,  // How many succeeded.
   releases: Map<Job, Int> = Map(),  // How many succeeded, for each job that has had any.
 }
 
@@ -65,10 +73,14 @@ pub fn Spooler.step(edit self, event: Event) -> Outcome {
     has_message(result.sends, kind, job) == must_send(old self, event, kind, job)
   }
 
-  claim has_beat(result.sends) == must_beat(old self, event)
+  claim every message: Message {
+    message is :about(_, _)
+      or has_signal(result.sends, message) == must_signal(old self, event, message)
+  }
 
-  // What P1 calls a takeover is the only change of role.
-  claim @role == if takes_over(old self, event) { :active } else { old @role }
+  // The role only changes by what P1 calls a takeover, or in the course of a failback.
+  claim @role == next_role(old self, event)
+  claim @failbacks == next_failbacks(old self, event)
 
   // The harm behind P1: a job that may already be on paper is only printed again by a release.
   claim every job: Job {
@@ -91,7 +103,7 @@ pub fn Spooler.step(edit self, event: Event) -> Outcome {
     @release_count(job) == next_release_count(old self, event, job)
   }
 
-  claim @role != :standby or @silence == next_silence(old self, event)
+  claim @role is :primary | :active or @silence == next_silence(old self, event)
   claim @is_up == (event is :restart or (old @is_up and event is not :crash))
 
   claim is_right_answer(result.answer, old self, event, self)
@@ -118,6 +130,7 @@ pub fn Spooler.step(edit self, event: Event) -> Outcome {
     :submit(job) => @submit(job)
     :release(job) => @release(job)
     :tick => @tick()
+    :failback => @fail_back()
     :receive(from, message) => @receive(from, message)
   }
 }
@@ -137,12 +150,12 @@ fn Spooler.answer_for(self, job: Job) -> Answer {
 // R2
 fn Spooler.submit(edit self, job: Job) -> Outcome {
   if @role == :standby { return Outcome { answer: :role(:standby) } }
-  sends = @accept(job)
+  sends = @start(job)
   Outcome { answer: @answer_for(job), sends }
 }
 
-// Starts a new job at A, or at active B, which has no standby to ask.
-fn Spooler.accept(edit self, job: Job) -> List<Send> {
+// Starts a new job at A, or at active or returning B, which has no standby to ask.
+fn Spooler.start(edit self, job: Job) -> List<Send> {
   if @jobs.state(job) is not none { return [] }
   if @role == :primary {
     @advance(job, :copying, :b, :copy)
@@ -158,11 +171,38 @@ fn Spooler.release(edit self, job: Job) -> Outcome {
   Outcome { answer: :state(:sent), sends: @advance(job, :sent, :p, :print) }
 }
 
+// R13
+fn Spooler.fail_back(edit self) -> Outcome {
+  if @role != :active { return Outcome { answer: :refused } }
+  @role = :returning
+  @silence = 0
+  @failbacks += 1
+  Outcome { answer: :role(@role), sends: [@offer()] }
+}
+
+fn Spooler.offer(self) -> Send { Send { to: :a, message: :offer(@failbacks) } }
+
 fn Spooler.tick(edit self) -> Outcome {
   sends: List<Send> = match @role {
     :primary => [Send { to: :b, message: :beat }] + @retries()
-    :standby => @count_silence()
     :active => @retries()
+
+    // R8
+    :standby if @silence + 1 == takeover_silence => @take_over()
+    :standby => {
+      @silence += 1
+      @retries()
+    }
+
+    // R15
+    :returning if @silence + 1 == takeover_silence => {
+      @role = :active
+      @retries()
+    }
+    :returning => {
+      @silence += 1
+      [@offer()] + @retries()
+    }
   }
 
   Outcome { answer: :role(@role), sends }
@@ -189,13 +229,6 @@ fn Spooler.retries(self) -> List<Send> {
     :sent | :held | :moved => send(:p, :query(@release_count(job)), job)
     else => none
   })
-}
-
-// R8
-fn Spooler.count_silence(edit self) -> List<Send> {
-  if @silence + 1 == takeover_silence { return @take_over() }
-  @silence += 1
-  @retries()
 }
 
 // A may have printed a job that was granted, so only one that wasn't is safe to print.
@@ -242,9 +275,24 @@ fn Spooler.take_over(edit self) -> List<Send> {
 
 fn Spooler.receive(edit self, from: Node, message: Message) -> Outcome {
   if from == :a { @silence = 0 }
-  :about(kind, job) = message else return Outcome { answer: :ok }
-  sends = @react(kind, job)
-  Outcome { answer: @answer_for(job), sends }
+  match message {
+    :beat => Outcome { answer: :ok }
+    :about(kind, job) => {
+      sends = @react(kind, job)
+      Outcome { answer: @answer_for(job), sends }
+    }
+
+    // R14. An ACCEPT with a lower count answers an OFFER from before the latest failback.
+    :offer(failbacks) if @role == :primary => Outcome {
+      answer: :role(@role),
+      sends: [Send { to: :b, message: :accept(failbacks) }],
+    }
+    :accept(failbacks) if @role == :returning and failbacks == @failbacks => {
+      @role = :standby
+      Outcome { answer: :role(@role) }
+    }
+    :offer(_) | :accept(_) => Outcome { answer: :role(@role) }
+  }
 }
 
 fn Spooler.react(edit self, kind: Kind, job: Job) -> List<Send> {
@@ -275,8 +323,8 @@ fn Spooler.react(edit self, kind: Kind, job: Job) -> List<Send> {
       []
     }
 
-    // R9
-    (:active, :copy | :claim, _) => @accept(job) + [send(:a, :moved, job)]
+    // R9 and R15
+    (:active | :returning, :copy | :claim, _) => @start(job) + [send(:a, :moved, job)]
 
     // R12
     else => []

@@ -8,8 +8,8 @@ pub spec fn print_count(sends: [Send], job: Job) -> Int {
 
 pub spec fn is_addressed_right(sender: Role, sent: Send) -> Bool {
   match sent.message {
-    :beat | :about(:copy | :claim | :done, _) => sender == :primary and sent.to == :b
-    :about(:stored | :grant | :moved, _) => sender != :primary and sent.to == :a
+    :beat | :accept(_) | :about(:copy | :claim | :done, _) => sender == :primary and sent.to == :b
+    :offer(_) | :about(:stored | :grant | :moved, _) => sender != :primary and sent.to == :a
     :about(:print | :query(_), _) => sent.to == :p
     :about(:unseen(_), _) => false
   }
@@ -36,8 +36,9 @@ pub spec fn has_message(sends: [Send], kind: Kind, job: Job) -> Bool {
   any sent in sends { sent.message == :about(kind, job) }
 }
 
-pub spec fn has_beat(sends: [Send]) -> Bool {
-  any sent in sends { sent.message == :beat }
+// A signal is a message that names no job.
+pub spec fn has_signal(sends: [Send], signal: Message) -> Bool {
+  any sent in sends { sent.message == signal }
 }
 
 pub spec fn receives(node: Spooler, event: Event, kind: Kind, job: Job) -> Bool {
@@ -46,7 +47,8 @@ pub spec fn receives(node: Spooler, event: Event, kind: Kind, job: Job) -> Bool 
 
 // B sees this job through itself: it's in charge of all jobs, or has taken this one on (R3 and R9).
 spec fn is_own_job(node: Spooler, job: Job) -> Bool {
-  node.role == :active or (node.role == :standby and node.jobs.state(job) is :sent | :held | :done)
+  node.role is :active | :returning
+    or (node.role == :standby and node.jobs.state(job) is :sent | :held | :done)
 }
 
 // This is the third tick of silence.
@@ -54,10 +56,15 @@ spec fn takes_over(node: Spooler, event: Event) -> Bool {
   node.is_up and node.role == :standby and node.silence == 2 and event is :tick
 }
 
+// This is a successful failback.
+spec fn fails_back(node: Spooler, event: Event) -> Bool {
+  node.is_up and node.role == :active and event is :failback
+}
+
 // The cases that P1 lists.
 spec fn must_print(node: Spooler, event: Event, job: Job) -> Bool {
   state = node.jobs.state(job)
-  is_new_at_active = node.role == :active and state is none
+  is_new_at_active = node.role is :active | :returning and state is none
   node.is_up and match event {
     :receive(_, :about(:grant, named)) =>
       named == job and node.role == :primary and state == :claiming
@@ -102,29 +109,54 @@ spec fn must_retry(node: Spooler, kind: Kind, job: Job) -> Bool {
   }
 }
 
-pub spec fn must_beat(node: Spooler, event: Event) -> Bool {
-  node.is_up and node.role == :primary and event is :tick
+// When each signal is sent.
+pub spec fn must_signal(node: Spooler, event: Event, signal: Message) -> Bool {
+  offers_again = node.role == :returning and event is :tick and node.silence < 2
+  node.is_up and match signal {
+    :beat => node.role == :primary and event is :tick
+    :offer(count) =>
+      (fails_back(node, event) or offers_again) and count == next_failbacks(node, event)
+    :accept(count) =>
+      node.role == :primary and event is :receive(_, :offer(offered)) and count == offered
+    :about(_, _) => false
+  }
 }
 
 // The event took the spooler from `before` to `after`, as the rules say.
 pub spec fn follows_rules(before: Spooler, event: Event, after: Spooler) -> Bool {
-  after.role == (if takes_over(before, event) { :active } else { before.role })
+  after.role == next_role(before, event)
+    and after.failbacks == next_failbacks(before, event)
     and after.is_up == (event is :restart or (before.is_up and event is not :crash))
-    and (after.role != :standby or after.silence == next_silence(before, event))
+    and (after.role is :primary | :active or after.silence == next_silence(before, event))
     and (every job: Job { after.jobs.state(job) == next_state(before, event, job) })
     and every job: Job {
       after.release_count(job) == next_release_count(before, event, job)
     }
 }
 
-// R2 to R12
+// R8, and R13 to R15
+spec fn next_role(node: Spooler, event: Event) -> Role {
+  if not node.is_up { return node.role }
+  match (node.role, event) {
+    (:standby | :returning, :tick) if node.silence == 2 => :active
+    (:active, :failback) => :returning
+    (:returning, :receive(_, :accept(count))) if count == node.failbacks => :standby
+    else => node.role
+  }
+}
+
+spec fn next_failbacks(node: Spooler, event: Event) -> Int {
+  node.failbacks + if fails_back(node, event) { 1 } else { 0 }
+}
+
+// R2 to R15
 spec fn next_state(node: Spooler, event: Event, job: Job) -> State? {
   state = node.jobs.state(job)
   if takes_over(node, event) { return after_takeover(state) }
   if not node.is_up or subject(event) != job { return state }
   match (node.role, event, state) {
     (:primary, :submit(_), none) => :copying
-    (:active, :submit(_), none) => :sent
+    (:active | :returning, :submit(_), none) => :sent
     (_, :release(_), :held) => :sent
     (_, :receive(_, :about(:unseen(releases), _)), _) if releases != node.release_count(job) =>
       state
@@ -147,7 +179,7 @@ spec fn after_message(role: Role, kind: Kind, state: State?) -> State? {
   match kind {
     :copy if role == :standby and state is none => :queued
     :claim if role == :standby and state == :queued => :granted
-    :copy | :claim if role == :active and state is none => :sent
+    :copy | :claim if role is :active | :returning and state is none => :sent
     :stored if role == :primary and state == :copying => :claiming
     :grant if role == :primary and state == :claiming => :sent
     :moved if role == :primary and state is :copying | :claiming => :moved
@@ -161,14 +193,15 @@ spec fn after_message(role: Role, kind: Kind, state: State?) -> State? {
 pub spec fn subject(event: Event) -> Job? {
   match event {
     :submit(job) | :release(job) | :receive(_, :about(_, job)) => job
-    :tick | :crash | :restart | :receive(_, :beat) => none
+    :tick | :failback | :crash | :restart | :receive(_, :beat | :offer(_) | :accept(_)) => none
   }
 }
 
-// R8 and R11, for a standby.
+// R8, R11, R13 and R15, for a B that the event leaves standby or returning.
 spec fn next_silence(node: Spooler, event: Event) -> Int {
   match event {
     :restart => 0
+    :failback if fails_back(node, event) => 0
     :receive(:a, _) if node.is_up => 0
     :tick if node.is_up => node.silence + 1
     else => node.silence
@@ -179,7 +212,8 @@ spec fn is_right_answer(answer: Answer, before: Spooler, event: Event, after: Sp
   match event {
     :crash | :restart => answer == :ok
     _ if not before.is_up => answer == :down
-    :tick => answer == :role(after.role)
+    :failback if before.role != :active => answer == :refused
+    :tick | :failback | :receive(_, :offer(_) | :accept(_)) => answer == :role(after.role)
     :receive(_, :beat) => answer == :ok
     :submit(_) if before.role == :standby => answer == :role(:standby)
     :release(job) if before.jobs.state(job) != :held => answer == :refused
