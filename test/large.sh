@@ -46,3 +46,23 @@ timeout 60 "$PROGRAM" < in > out
 expect_equal "$(grep -c '^held$' out)" $jobs
 expect_equal "$(tr '|' '\n' < out | grep -c ' UNSEEN ')" $((2 * jobs))
 expect_equal "$(tail -n 1 out | tr ' ' '\n' | grep -c '=sent$')" $jobs
+
+# B finishes every job, and fails back and takes over again after each. A round sends four messages.
+awk -v jobs=$jobs 'BEGIN {
+  for (job = 0; job < jobs; job++) {
+    print "tick B\ntick B\ntick B\nsubmit B job-" job "\nfailback B"
+    for (message = 1; message <= 4; message++) print "deliver " (4 * job + message)
+  }
+  print "show B"
+}' > in
+timeout 60 "$PROGRAM" < in > out
+expect_equal "$(grep -c '^returning | [0-9]* B>A OFFER$' out)" $jobs
+expect_equal "$(tail -n 1 out | cut -d ' ' -f 1)" standby
+expect_equal "$(tail -n 1 out | tr ' ' '\n' | grep -c '=done$')" $jobs
+
+# Standby B ticks as queued jobs pile up. It has nothing to ask about them.
+awk -v jobs=$jobs 'BEGIN {
+  for (job = 0; job < jobs; job++) print "submit A job-" job "\ndeliver " (2 * job + 1) "\ntick B"
+}' > in
+timeout 60 "$PROGRAM" < in > out
+expect_equal "$(grep -c '^standby$' out)" $jobs
