@@ -35,6 +35,8 @@ type Run {
   // For each spooler and job, the QUERYs that it has sent since its latest release, and their
   // replies.
   fresh: Map<(Node, Job), Set<Int>> = Map(),
+  // The OFFERs that B has sent by or since its latest failback, and their replies.
+  fresh_offers: Set<Int> = Set(),
 }
 
 fn Run.spooler(self, name: SpoolerName) -> read Spooler {
@@ -66,9 +68,15 @@ fn Run.observe(edit self, command: Command) {
     @fresh.swap_remove((name.node(), job))
   }
 
+  if command is :event(_, :failback) and line.starts_with("returning") { @fresh_offers = Set() }
   if command is :deliver(number) { @delivered.add(number) }
   for at in sent_before..@simulation.network.size {
     Envelope { from, to, message } = @simulation.network[at]
+    if message is :offer(_) { @fresh_offers.add(at + 1) }
+    if message is :accept(_) and command is :deliver(offer) and @fresh_offers.has(offer) {
+      @fresh_offers.add(at + 1)
+    }
+
     :about(kind, job) = message else continue
     if kind is :query(_) { @fresh.get_or_insert((from, job), Set()).add(at + 1) }
     if kind is :unseen(_) and command is :deliver(query) and @is_fresh(to, job, query) {
@@ -77,10 +85,20 @@ fn Run.observe(edit self, command: Command) {
   }
 }
 
-// Runs the command, and then checks P4, P5 and P6.
+// Runs the command, and then checks P4, P5, P6, P8 and P9.
 fn Run.check(edit self, command: Command) {
   held_before = @held()
+  was_standby = @simulation.b.role == :standby
+  sent_before = @simulation.network.size
   @observe(command)
+  if @simulation.b.role == :standby and not was_standby {
+    expect command is :deliver(number) and @fresh_offers.has(number)
+  }
+
+  if @simulation.b.is_up {
+    @check_none_stranded(command, @simulation.network[sent_before..])
+  }
+
   for (name, job) in @held() {
     expect held_before.has((name, job))
       or (command is :deliver(number) and @is_fresh(name.node(), job, number))
@@ -92,6 +110,23 @@ fn Run.check(edit self, command: Command) {
 
   for (job, state) in @simulation.a.jobs.in_order() {
     expect state == :copying or @simulation.b.jobs.state(job) is not none
+  }
+}
+
+// P9, given the messages that the command sent.
+fn Run.check_none_stranded(self, command: Command, sent: [Envelope]) {
+  if command is :deliver(number)
+      and @simulation.network[number - 1].message is :about(:copy | :claim, job) {
+    expect sent.any(reply => reply.to == :a and reply.message is :about(_, named) and named == job)
+  }
+
+  if command is :event(:b, :tick) {
+    // A takeover prints a queued job, and the reply to that PRINT says how it ended.
+    for (job, state) in @simulation.b.jobs.in_order() {
+      asked =
+        sent.count(each => each.to == :p and each.message is :about(_, named) and named == job)
+      expect asked == if state is :sent | :held { 1 } else { 0 }
+    }
   }
 }
 
@@ -121,6 +156,7 @@ fn Run.choices(self, jobs: [Job]) -> List<Command> {
   var choices = List.filled_by(@simulation.network.size, at => Command.deliver(at + 1))
   for name in SpoolerName.all {
     choices.extend([:event(name, :tick), :event(name, :crash), :event(name, :restart)])
+    choices.push(:event(name, :failback))
     for job in jobs {
       choices.extend([:event(name, :submit(job)), :event(name, :release(job))])
     }
@@ -131,7 +167,7 @@ fn Run.choices(self, jobs: [Job]) -> List<Command> {
 
 // Two runs with the same summary have the same futures, apart from message numbers. Equal messages
 // are interchangeable, except that each PRINT that's still on its way is one more copy, and that P6
-// tells fresh ones from old ones.
+// and P8 tell fresh ones from old ones.
 fn Run.summary(self) -> Text {
   Simulation { a, b, printer, network, releases: _, replies: _ } = @simulation
   var messages = List<Text>()
@@ -139,38 +175,61 @@ fn Run.summary(self) -> Text {
     if envelope.message is :about(:print, _) and not @delivered.has(at + 1) {
       messages.push("on its way: {envelope}")
     } else {
-      is_fresh = @fresh.any((_, numbers) => numbers.has(at + 1))
+      is_fresh = @fresh_offers.has(at + 1) or @fresh.any((_, numbers) => numbers.has(at + 1))
       messages.push_unique("{envelope} {is_fresh}")
     }
   }
 
   spoolers = "{a.is_up} {a.jobs.in_order()} {b.is_up} {b.role} {b.silence} {b.jobs.in_order()}"
   releases = "{@releases.size} {a.release_count("j")} {b.release_count("j")}"
-  "{spoolers} {show_printer(printer)} {releases} {messages.sorted()}"
+  "{spoolers} {show_printer(printer)} {releases} {b.failbacks} {messages.sorted()}"
 }
 
-test "P4 to P7 hold in every state that one job can reach, with up to two releases" {
-  set_time_limit(120s)
-  var seen = Set<Text>(), waiting = Deque<Run>(), most_copies = 0, held_on_paper = 0
+// Checks P4 to P9 in every state that one job can reach within these limits.
+fn check_every_state(max_releases: Int, max_failbacks: Int) {
+  var seen = Set<Text>(), waiting = Deque<Run>()
+  var most_copies = 0, held_on_paper = 0, most_failbacks = 0
   waiting.push_back(Run {})
   while waiting.pop_front() is some(run) {
     for (_, copies) in run.simulation.printer.copies_in_order() {
       most_copies = max(most_copies, copies)
     }
 
+    b = run.simulation.b
+    if b.role == :standby { most_failbacks = max(most_failbacks, b.failbacks) }
     held_on_paper += run.check_held_jobs_finish()
     for command in run.choices(["j"]) {
       var next = copy run
       next.check(command)
-      if next.releases.size <= 2 and seen.add(next.summary()) { waiting.push_back(next) }
+      if next.releases.size > max_releases or next.simulation.b.failbacks > max_failbacks {
+        continue
+      }
+
+      if seen.add(next.summary()) { waiting.push_back(next) }
     }
   }
 
-  expect most_copies == 3  // The search gets as far as the limit that P4 sets.
+  expect most_copies == 1 + max_releases  // The search gets as far as the limit that P4 sets.
+  expect most_failbacks == max_failbacks
   expect held_on_paper > 0
 }
 
-test "P4 to P7 hold in a long random run with several jobs" (seed: u32) {
+test "P4 to P9 hold in every state that one job can reach, with up to two releases" {
+  set_time_limit(120s)
+  check_every_state(max_releases: 2, max_failbacks: 0)
+}
+
+test "P4 to P9 hold in every state that one job can reach, with a release and a failback" {
+  set_time_limit(480s)
+  check_every_state(max_releases: 1, max_failbacks: 1)
+}
+
+test "P4 to P9 hold in every state that one job can reach, with up to two failbacks" {
+  set_time_limit(480s)
+  check_every_state(max_releases: 0, max_failbacks: 2)
+}
+
+test "P4 to P9 hold in a long random run with several jobs" (seed: u32) {
   var rng = random.new(seed), run = Run {}
   for _ in 0..200 {
     choices = run.choices(["a", "b", "c"])
