@@ -50,11 +50,9 @@ pub type Simulation {
 
   // The takeover leaves no job waiting for A.
   claim every job: Job {
-    if @b.role == :standby {
-      @b.jobs.state(job) is none | :queued | :granted | :done
-    } else {
-      not knows(@b, job) or has_taken_on(@b, job)
-    }
+    not knows(@b, job)
+      or has_taken_on(@b, job)
+      or (@b.role == :standby and @b.jobs.state(job) is :queued | :granted)
   }
 
   // P4 holds because each copy comes from a PRINT of its own, and just one needs no release.
@@ -75,7 +73,7 @@ pub type Simulation {
 
   claim every job: Job {
     if @a.jobs.state(job) is none | :copying | :claiming
-        and (@b.role == :standby or has_grant(@network, job)) {
+        and (@b.jobs.state(job) == :granted or has_grant(@network, job)) {
       automatic_prints(@network, @releases, job) <= 0
     }
   }
@@ -102,7 +100,8 @@ pub type Simulation {
     }
   }
 
-  // Each release sends a message, so a count of them can't overflow.
+  // Each release or failback sends a message, so a count of them can't overflow.
+  claim @b.failbacks <= @network.size
   claim every job: Job {
     @a.release_count(job) <= @network.size and @b.release_count(job) <= @network.size
   }

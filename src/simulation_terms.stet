@@ -14,13 +14,12 @@ spec fn is_beyond_copying(a: Spooler, job: Job) -> Bool {
 }
 
 // B is asking the printer about the job, holds it for the operator, or has seen it finish.
-spec fn has_taken_on(b: Spooler, job: Job) -> Bool {
-  b.role == :active and b.jobs.state(job) is :sent | :held | :done
-}
+spec fn has_taken_on(b: Spooler, job: Job) -> Bool { b.jobs.state(job) is :sent | :held | :done }
 
 // The messages that can be on the network, and what each shows about its job. A job never goes
 // back, so these facts last.
 spec fn is_still_true(envelope: Envelope, a: Spooler, b: Spooler) -> Bool {
+  if envelope.message is :offer(_) { return envelope.from == :b and envelope.to == :a }
   :about(kind, job) = envelope.message else return envelope.from == :a and envelope.to == :b
   match (envelope.from, envelope.to, kind) {
     (:a, :b, :copy) => knows(a, job)

@@ -226,7 +226,8 @@ fn Spooler.retries(self) -> List<Send> {
   @jobs.pending_in_order().filter_map(job => match @jobs.state(job) {
     :copying if @role == :primary => send(:b, :copy, job)
     :claiming if @role == :primary => send(:b, :claim, job)
-    :sent | :held | :moved => send(:p, :query(@release_count(job)), job)
+    :moved if @role == :primary => send(:p, :query(@release_count(job)), job)
+    :sent | :held => send(:p, :query(@release_count(job)), job)
     else => none
   })
 }
@@ -266,7 +267,8 @@ fn Spooler.take_over(edit self) -> List<Send> {
     sends.append(match @jobs.state(job) {
       :queued => @advance(job, :sent, :p, :print)
       :granted => @advance(job, :sent, :p, :query(@release_count(job)))
-      else => [send(:p, :query(@release_count(job)), job)]
+      :sent | :held => [send(:p, :query(@release_count(job)), job)]
+      else => continue
     })
   }
 

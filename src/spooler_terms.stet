@@ -26,7 +26,7 @@ pub spec fn stands_behind(sender: Spooler, message: Message) -> Bool {
     :grant => sender.role == :standby and state == :granted
     :moved => is_own_job(sender, job) and state is not none
     :print => state == :sent
-    :query(releases) => state is :sent | :held | :moved and releases == sender.release_count(job)
+    :query(releases) => awaits_printer(sender, job) and releases == sender.release_count(job)
     :done => state == :done
     :unseen(_) => false
   }
@@ -104,9 +104,14 @@ spec fn must_retry(node: Spooler, kind: Kind, job: Job) -> Bool {
   match kind {
     :copy => node.role == :primary and state == :copying
     :claim => node.role == :primary and state == :claiming
-    :query(releases) => state is :sent | :held | :moved and releases == node.release_count(job)
+    :query(releases) => awaits_printer(node, job) and releases == node.release_count(job)
     else => false
   }
+}
+
+spec fn awaits_printer(node: Spooler, job: Job) -> Bool {
+  state = node.jobs.state(job)
+  state is :sent | :held or (node.role == :primary and state == :moved)
 }
 
 // When each signal is sent.
