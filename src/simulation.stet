@@ -17,7 +17,9 @@ pub type Simulation {
   // Every message stays here, since any of them may be delivered again (R1). The first is number 1.
   network: List<Envelope> = [],
   releases: ProofOnly<List<Release>> = proof_only([]),  // Only those that succeeded.
-  replies: ProofOnly<List<Reply>> = proof_only([]),     // Only the printer's.
+  replies: ProofOnly<List<Reply>> = proof_only([]),     // The printer's, and A's ACCEPTs.
+  // How many messages had been sent before the latest successful failback.
+  failback_mark: ProofOnly<Int> = proof_only(0),
 }
   claim @a.role == :primary and @b.role != :primary
 
@@ -95,8 +97,17 @@ pub type Simulation {
   }
 
   claim every at, envelope in @network {
-    if envelope.from == :p {
+    if envelope.from == :p or envelope.message is :accept(_) {
       any reply in @replies { reply.number == at + 1 }
+    }
+  }
+
+  // P8 holds in the same way: each ACCEPT has the count of the OFFER that it answers, which is out
+  // of date just when the OFFER is from before the latest failback.
+  claim @failback_mark <= @network.size
+  claim every at, envelope in @network {
+    if envelope.message is :offer(count) {
+      count <= @b.failbacks and (count < @b.failbacks) == (at < @failback_mark)
     }
   }
 
@@ -111,6 +122,7 @@ pub type Missing {}
 
 pub fn Simulation.new() -> Simulation {
   claim result.releases.is_empty() and result.replies.is_empty() and result.network.is_empty()
+  claim result.failback_mark == 0
   claim result.a.is_up and result.b.is_up and result.b.role == :standby and result.b.silence == 0
   claim every job: Job {
     not knows(result.a, job) and not knows(result.b, job) and result.printer.copies_of(job) == 0
@@ -148,7 +160,13 @@ pub fn Simulation.run(edit self, command: Command) -> Text {
       else => []
     }
 
-  // The replies that P6 goes by are those that the printer sent, each to the message delivered.
+  // The failback that P8 goes by is the latest at a B that was up and active (R13).
+  claim @failback_mark == match command {
+    :event(name, event) => next_failback_mark(old self, name, event)
+    else => old @failback_mark
+  }
+
+  // The replies that P6 and P8 go by are those that were sent, each to the message delivered.
   claim @replies
     == old @replies + match command {
       :deliver(number) => replied(old self, number)
@@ -166,8 +184,16 @@ pub fn Simulation.run(edit self, command: Command) -> Text {
         and is_fresh_unseen(old self, node_of(name), job, number))
   }
 
+  // P8, and its converse: B goes back to `standby` exactly when it's running and `returning`, and
+  // gets an ACCEPT that isn't old.
+  claim (old @b.role != :standby and @b.role == :standby)
+    == (old @b.is_up
+      and old @b.role == :returning
+      and command is :deliver(number)
+      and is_fresh_accept(old self, number))
+
   match command {
-    :event(name, event) => @step(name, event)
+    :event(name, event) => @step(name, event, proof_only(0))
     :deliver(number) => @deliver(number)
     :show(:a) => show_spooler(@a)
     :show(:b) => show_spooler(@b)
@@ -215,14 +241,19 @@ pub proof fn held_job_on_paper_finishes(
   }
 }
 
-fn Simulation.step(edit self, name: SpoolerName, event: Event) -> Text {
+// `number` is that of the message received, or 0 for any other event.
+fn Simulation.step(edit self, name: SpoolerName, event: Event, number: ProofOnly<Int>) -> Text {
   proved require if event is :receive(from, message) {
-    @network.has(Envelope { from, to: node_of(name), message })
+    @network.get(number - 1) == Envelope { from, to: node_of(name), message }
+  } else {
+    number == 0
   }
 
   claim spooler_acted(old self, name, event, self)
 
   @releases = proof_only(@releases + released(self, name, event))
+  @replies = proof_only(@replies + replied(old self, number))
+  @failback_mark = proof_only(next_failback_mark(old self, name, event))
   line = match name {
     :a => post(edit @network, :a, @a.step(event))
     :b => post(edit @network, :b, @b.step(event))
@@ -236,8 +267,8 @@ fn Simulation.deliver(edit self, number: Int) -> Text {
   if not (1 <= number <= @network.size) { fail Missing {} }
   Envelope { from, to, message } = @network[number - 1]
   match to {
-    :a => @step(:a, :receive(from, message))
-    :b => @step(:b, :receive(from, message))
+    :a => @step(:a, :receive(from, message), proof_only(number))
+    :b => @step(:b, :receive(from, message), proof_only(number))
     :p => {
       var outcome = Outcome { answer: :ok }
       if @printer.receive(number, message) is some(reply) {

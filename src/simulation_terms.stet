@@ -4,7 +4,7 @@ part of simulation
 // A successful release, and how many messages had been sent before it.
 spec data Release { node: Node, job: Job, sent_before: Int }
 
-// The printer sent the message with this number in reply to the one numbered `request`.
+// The printer or A sent the message with this number in reply to the one numbered `request`.
 spec data Reply { number: Int, request: Int }
 
 spec fn knows(node: Spooler, job: Job) -> Bool { node.jobs.state(job) is not none }
@@ -57,10 +57,11 @@ spec fn releases_of(releases: [Release], job: Job) -> Int {
   releases.count(release => release.job == job)
 }
 
-// The printer's reply to the delivery of this message, if it's the recipient.
+// The printer's reply to the delivery of this message, or A's if it's an OFFER.
 spec fn replied(run: Simulation, request: Int) -> [Reply] {
-  is_for_printer = run.network.get(request - 1) is some(envelope) and envelope.to == :p
-  if is_for_printer { [Reply { number: run.network.size + 1, request }] } else { [] }
+  envelope = run.network.get(request - 1) else return []
+  is_answered = envelope.to == :p or (envelope.message is :offer(_) and run.a.is_up)
+  if is_answered { [Reply { number: run.network.size + 1, request }] } else { [] }
 }
 
 // The node has released the job since the message with this number was sent.
@@ -82,6 +83,20 @@ spec fn is_fresh_unseen(run: Simulation, node: Node, job: Job, number: Int) -> B
     }
 }
 
+// How many messages had been sent before the latest successful failback, once the event is over.
+spec fn next_failback_mark(run: Simulation, name: SpoolerName, event: Event) -> Int {
+  is_failback = name == :b and event is :failback and run.b.is_up and run.b.role == :active
+  if is_failback { run.network.size } else { run.failback_mark }
+}
+
+// R14 in the spec's own terms, likewise: this message is an ACCEPT that answers an OFFER which B
+// sent by or since its latest successful failback.
+spec fn is_fresh_accept(run: Simulation, number: Int) -> Bool {
+  run.network.get(number - 1) is some(envelope)
+    and envelope.message is :accept(_)
+    and any reply in run.replies { reply.number == number and reply.request > run.failback_mark }
+}
+
 spec fn is_query(envelope: Envelope, from: Node, job: Job) -> Bool {
   envelope.from == from
     and envelope.to == :p
@@ -90,10 +105,11 @@ spec fn is_query(envelope: Envelope, from: Node, job: Job) -> Bool {
 }
 
 spec fn echoes(reply: Envelope, request: Envelope) -> Bool {
-  if reply.message is :about(:unseen(count), job) {
-    request.from == reply.to and request.message == :about(:query(count), job)
-  } else {
-    true
+  match reply.message {
+    :about(:unseen(count), job) =>
+      request.from == reply.to and request.message == :about(:query(count), job)
+    :accept(count) => request.message == :offer(count)
+    else => true
   }
 }
 
