@@ -241,6 +241,31 @@ pub proof fn held_job_on_paper_finishes(
   }
 }
 
+// P9, for the states before and after a delivery, as `run` relates them. B may have any role.
+pub proof fn copy_or_claim_is_answered(start: Simulation, end: Simulation, number: Int, job: Job) {
+  require start.b.is_up and was_delivered(start, number, end)
+  require start.network.get(number - 1) is some(request)
+    and request.message is :about(:copy | :claim, named)
+    and named == job
+
+  claim any envelope in sent_since(start, end) { is_reply_to_a(envelope, job) }
+
+  spec sent = sent_since(start, end)
+  prove carries(sent, :about(:stored, job))
+    or carries(sent, :about(:grant, job))
+    or carries(sent, :about(:moved, job))
+}
+
+// P9, for the states before and after a tick.
+pub proof fn tick_asks_about_own_job(start: Simulation, end: Simulation, job: Job) {
+  require start.b.is_up and spooler_acted(start, :b, :tick, end)
+  require start.b.jobs.state(job) is :sent | :held
+
+  claim any envelope in sent_since(start, end) { is_query(envelope, :b, job) }
+
+  prove carries(sent_since(start, end), :about(:query(start.b.release_count(job)), job))
+}
+
 // `number` is that of the message received, or 0 for any other event.
 fn Simulation.step(edit self, name: SpoolerName, event: Event, number: ProofOnly<Int>) -> Text {
   proved require if event is :receive(from, message) {

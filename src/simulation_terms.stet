@@ -104,6 +104,13 @@ spec fn is_query(envelope: Envelope, from: Node, job: Job) -> Bool {
     and named == job
 }
 
+spec fn is_reply_to_a(envelope: Envelope, job: Job) -> Bool {
+  envelope.from == :b
+    and envelope.to == :a
+    and envelope.message is :about(:stored | :grant | :moved, named)
+    and named == job
+}
+
 spec fn echoes(reply: Envelope, request: Envelope) -> Bool {
   match reply.message {
     :about(:unseen(count), job) =>
