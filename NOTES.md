@@ -1,11 +1,11 @@
 # Notes
 
 ## Open questions
-None.
+- Should `clear` free a job's name, or its memory? The ticket only speaks of the list, so it frees neither (R16). Submitting a cleared name to A, or to active or returning B, answers `done`, prints nothing and doesn't list it again. Forgetting the job would break rules 2, 4 and 5 below: a late COPY or a repeated submit could print the cheque again.
 
 ## Rules that must always hold
 1. A spooler asks for a print only when it has permission, takes over a job that nobody had permission for, gets a new job while active or returning, or is told to by the operator. A job whose outcome is unknown is queried or held (P1).
-2. No job is forgotten, and a finished job stays finished (P2).
+2. No job is forgotten, and a finished job stays finished, even once it's cleared off the list (P2).
 3. An event that's answered `down` or `refused` has no effect (P3).
 4. Whatever the network does, whoever crashes and however many takeovers and failbacks there are, no cheque is printed twice unless an operator released it: each release allows one more copy (P4).
 5. The standby knows every job that the primary has taken beyond `copying` (P5).
@@ -15,6 +15,8 @@ None.
 9. If a `held` job is on paper, one tick of its running spooler, with that QUERY and its reply delivered, makes it `done` without another copy (P7).
 10. B goes back to `standby` only on an ACCEPT that answers an OFFER sent by or since its latest successful `failback` (P8).
 11. A failback strands no job: in every role, running B replies to each COPY and CLAIM, and each of its ticks asks about every job that it has `sent` or `held` (P9).
+12. `clear` never takes an unfinished job off a list (P10).
+13. Right after a running spooler is cleared, its list has no `done` job (P11).
 
 ## Other rules
 - A message number may have leading zeros, so `deliver 007` delivers message 7. `deliver 0` is `missing`, and not `malformed`.
