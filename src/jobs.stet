@@ -1,45 +1,51 @@
 // One spooler's jobs.
 import ./protocol { Job }
 
-// A job is pending while each tick of its spooler sends a message about it. A backup is a job that
-// the standby keeps for A, and only acts on when it takes over.
-pub table State | is_pending: Bool | is_backup: Bool {
-  copying       | true             | false
-  claiming      | true             | false
-  queued        | false            | true
-  granted       | false            | true
-  sent          | true             | false
-  held          | true             | false
-  moved         | true             | false
-  done          | false            | false
+// A job is pending while each tick of its spooler sends a message about it.
+pub table State | is_pending: Bool {
+  copying       | true
+  claiming      | true
+  queued        | false
+  granted       | false
+  sent          | true
+  held          | true
+  moved         | true
+  done          | false
 }
 
-// Jobs are never removed, so the pending ones and the backups are also kept apart. That way a tick
+// Jobs are never forgotten, so they're kept apart by what's left to do with them. That way a tick
 // only looks at the jobs that it sends a message about, however many others pile up.
 pub type Jobs {
-  states: Map<Job, State> = Map(),
+  unfinished: Map<Job, State> = Map(),
+  finished: Set<Job> = Set(),
   pending: Set<Job> = Set(),
-  backups: Set<Job> = Set(),
 }
-  claim every job: Job {
-    @pending.has(job) == (@states.get(job) is some(state) and state.is_pending)
-  }
+  claim every job, state in @unfinished { state != :done and not @finished.has(job) }
 
   claim every job: Job {
-    @backups.has(job) == (@states.get(job) is some(state) and state.is_backup)
+    @pending.has(job) == (@unfinished.get(job) is some(state) and state.is_pending)
   }
 
 pub fn Jobs.new() -> Jobs { Jobs {} }
 
-pub fn Jobs.state(self, job: Job) -> State? { @states.get(job) }
+pub fn Jobs.state(self, job: Job) -> State? {
+  if @unfinished.get(job) is some(state) { return state }
+  if @finished.has(job) { :done } else { none }
+}
 
 pub fn Jobs.set(edit self, job: Job, state: State) {
+  proved require @state(job) != :done
   claim @state(job) == state
   claim every other: Job { other == job or @state(other) == (old self).state(other) }
 
-  @states[job] = state
+  if state == :done {
+    @unfinished.swap_remove(job)
+    @finished.add(job)
+  } else {
+    @unfinished[job] = state
+  }
+
   if state.is_pending { @pending.add(job) } else { @pending.swap_remove(job) }
-  if state.is_backup { @backups.add(job) } else { @backups.swap_remove(job) }
 }
 
 pub fn Jobs.pending_in_order(self) -> List<Job> {
@@ -63,7 +69,7 @@ pub fn Jobs.unfinished_in_order(self) -> List<Job> {
     every j in 0..i { result[j] != result[i] }
   }
 
-  (@pending.keys() + @backups.keys()).sorted()
+  @unfinished.keys().sorted()
 }
 
 pub fn Jobs.in_order(self) -> List<(Job, State)> {
@@ -73,7 +79,8 @@ pub fn Jobs.in_order(self) -> List<(Job, State)> {
     @state(job) is none or any (listed, _) in result { listed == job }
   }
 
-  @states.keys().sorted().map(job => (job, @states[job]))
+  (@unfinished.keys() + @finished.keys()).sorted()
+    .map(job => (job, @unfinished.get(job) else :done))
 }
 
 test "jobs are listed in byte order of name" {
@@ -95,7 +102,7 @@ test "a job stays on the pending list when it's held or sent again, and leaves w
   expect jobs.pending_in_order().is_empty()
 }
 
-test "a backup isn't pending, but is listed once among the unfinished jobs" {
+test "a queued or granted job isn't pending, but is listed once among the unfinished jobs" {
   var jobs = Jobs()
   for job in ["d", "c", "b", "a"] { jobs.set(job, :queued) }
   for (job, state) in [("a", State.granted), ("b", :sent), ("d", :done)] { jobs.set(job, state) }

@@ -315,7 +315,7 @@ fn Spooler.react(edit self, kind: Kind, job: Job) -> List<Send> {
 
     // R6
     (:primary, :done, some(state)) if state != :done => @advance(job, :done, :b, :done)
-    (_, :done, some(_)) => {
+    (_, :done, some(state)) if state != :done => {
       @jobs.set(job, :done)
       []
     }
