@@ -23,6 +23,7 @@ pub fn parse(line: [u8]) -> Command? {
     ["release", name, job] => :event(parse_spooler(name), :release(parse_job(job)))
     ["tick", name] => :event(parse_spooler(name), :tick)
     ["failback", name] => :event(parse_spooler(name), :failback)
+    ["clear", name] => :event(parse_spooler(name), :clear)
     ["crash", name] => :event(parse_spooler(name), :crash)
     ["restart", name] => :event(parse_spooler(name), :restart)
     ["deliver", number] => :deliver(parse_number(number))
@@ -55,6 +56,7 @@ test "each event is read" {
   expect parse("release B j") == :event(:b, :release("j"))
   expect parse("tick A") == :event(:a, :tick)
   expect parse("failback B") == :event(:b, :failback)
+  expect parse("clear A") == :event(:a, :clear)
   expect parse("crash B") == :event(:b, :crash)
   expect parse("restart A") == :event(:a, :restart)
   expect parse("deliver 999999999") == :deliver(999_999_999)

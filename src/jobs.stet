@@ -14,13 +14,16 @@ pub table State | is_pending: Bool {
 }
 
 // Jobs are never forgotten, so they're kept apart by what's left to do with them. That way a tick
-// only looks at the jobs that it sends a message about, however many others pile up.
+// only looks at the jobs that it sends a message about, and `show` and `clear` at those that are
+// still listed, however many others pile up.
 pub type Jobs {
   unfinished: Map<Job, State> = Map(),
-  finished: Set<Job> = Set(),
+  finished: Set<Job> = Set(),  // These are `done`, and still listed.
+  cleared: Set<Job> = Set(),   // These are `done` too, and are kept so that none is printed again.
   pending: Set<Job> = Set(),
 }
   claim every job, state in @unfinished { state != :done and not @finished.has(job) }
+  claim every job in @cleared { not @unfinished.has(job) and not @finished.has(job) }
 
   claim every job: Job {
     @pending.has(job) == (@unfinished.get(job) is some(state) and state.is_pending)
@@ -30,8 +33,10 @@ pub fn Jobs.new() -> Jobs { Jobs {} }
 
 pub fn Jobs.state(self, job: Job) -> State? {
   if @unfinished.get(job) is some(state) { return state }
-  if @finished.has(job) { :done } else { none }
+  if @finished.has(job) or @cleared.has(job) { :done } else { none }
 }
+
+pub spec fn Jobs.is_cleared(self, job: Job) -> Bool { @cleared.has(job) }
 
 pub fn Jobs.set(edit self, job: Job, state: State) {
   proved require @state(job) != :done
@@ -46,6 +51,14 @@ pub fn Jobs.set(edit self, job: Job, state: State) {
   }
 
   if state.is_pending { @pending.add(job) } else { @pending.swap_remove(job) }
+}
+
+// Takes the `done` jobs off the list, and returns how many there were.
+pub fn Jobs.clear_finished(edit self) -> Int {
+  // `Set.clear` would keep the room that the largest batch took.
+  batch = replace(edit @finished, Set())
+  @cleared.add_all(batch)
+  batch.size
 }
 
 pub fn Jobs.pending_in_order(self) -> List<Job> {
@@ -73,10 +86,10 @@ pub fn Jobs.unfinished_in_order(self) -> List<Job> {
 }
 
 pub fn Jobs.in_order(self) -> List<(Job, State)> {
-  // `show` hides no job, and invents none.
-  claim every (job, state) in result { @state(job) == state }
+  // `show` hides just the cleared jobs, and invents none.
+  claim every (job, state) in result { @state(job) == state and not @is_cleared(job) }
   claim every job: Job {
-    @state(job) is none or any (listed, _) in result { listed == job }
+    @state(job) is none or @is_cleared(job) or any (listed, _) in result { listed == job }
   }
 
   (@unfinished.keys() + @finished.keys()).sorted()
@@ -108,4 +121,14 @@ test "a queued or granted job isn't pending, but is listed once among the unfini
   for (job, state) in [("a", State.granted), ("b", :sent), ("d", :done)] { jobs.set(job, state) }
   expect jobs.pending_in_order() == ["b"]
   expect jobs.unfinished_in_order() == ["a", "b", "c"]
+}
+
+test "clearing takes just the done jobs off the list, and counts each once" {
+  var jobs = Jobs()
+  for state in State.all { jobs.set(state.name, state) }
+  unfinished = jobs.in_order().filter(((_, state)) => state != :done)
+  expect jobs.clear_finished() == 1
+  expect jobs.clear_finished() == 0
+  expect jobs.in_order() == unfinished
+  expect jobs.state("done") == :done
 }

@@ -501,6 +501,139 @@ test "a GRANT from before a takeover and a failback still makes just one copy" w
     """)
 }
 
+test "a clear drops the done jobs of one spooler, and counts them once" with scenarios {
+  expect_transcript("""
+    submit A j: copying | 1 A>B COPY j
+    deliver 1:  queued | 2 B>A STORED j
+    deliver 2:  claiming | 3 A>B CLAIM j
+    deliver 3:  granted | 4 B>A GRANT j
+    deliver 4:  sent | 5 A>P PRINT j
+    deliver 5:  ok | 6 P>A DONE j
+    deliver 6:  done | 7 A>B DONE j
+    deliver 7:  done
+    clear A:    cleared 1
+    show A:     primary
+    show B:     standby j=done
+    clear A:    cleared 0
+    clear B:    cleared 1
+    show B:     standby
+    show P:     printer j=1
+    """)
+}
+
+test "a job that's done after a clear is listed until the next" with scenarios {
+  expect_transcript("""
+    tick B:      standby
+    tick B:      standby
+    tick B:      active
+    submit B a:  sent | 1 B>P PRINT a
+    submit B b:  sent | 2 B>P PRINT b
+    submit B c:  sent | 3 B>P PRINT c
+    submit B d:  sent | 4 B>P PRINT d
+    deliver 1:   ok | 5 P>B DONE a
+    deliver 5:   done
+    deliver 4:   ok | 6 P>B DONE d
+    deliver 6:   done
+    tick B:      active | 7 B>P QUERY b | 8 B>P QUERY c
+    deliver 7:   ok | 9 P>B UNSEEN b
+    deliver 9:   held
+    clear B:     cleared 2
+    show B:      active b=held c=sent
+    tick B:      active | 10 B>P QUERY b | 11 B>P QUERY c
+    release B b: sent | 12 B>P PRINT b
+    deliver 12:  ok | 13 P>B DONE b
+    deliver 13:  done
+    show B:      active b=done c=sent
+    clear B:     cleared 1
+    show B:      active c=sent
+    show P:      printer a=1 b=1 d=1
+    """)
+}
+
+test "a crashed spooler isn't cleared, and a crash brings no job back" with scenarios {
+  expect_transcript("""
+    tick B:     standby
+    tick B:     standby
+    tick B:     active
+    submit B j: sent | 1 B>P PRINT j
+    deliver 1:  ok | 2 P>B DONE j
+    deliver 2:  done
+    crash B:    ok
+    clear B:    down
+    show B:     down j=done
+    restart B:  ok
+    clear B:    cleared 1
+    crash B:    ok
+    show B:     down
+    restart B:  ok
+    show B:     active
+    clear B:    cleared 0
+    """)
+}
+
+test "a clear leaves unfinished jobs and the count of silence alone" with scenarios {
+  expect_transcript("""
+    submit A a: copying | 1 A>B COPY a
+    submit A b: copying | 2 A>B COPY b
+    deliver 1:  queued | 3 B>A STORED a
+    deliver 2:  queued | 4 B>A STORED b
+    deliver 3:  claiming | 5 A>B CLAIM a
+    deliver 5:  granted | 6 B>A GRANT a
+    tick B:     standby
+    tick B:     standby
+    clear A:    cleared 0
+    clear B:    cleared 0
+    show A:     primary a=claiming b=copying
+    show B:     standby a=granted b=queued
+    tick B:     active | 7 B>P QUERY a | 8 B>P PRINT b
+    """)
+}
+
+test "a moved job is only cleared once it's done" with scenarios {
+  expect_transcript("""
+    tick B:     standby
+    tick B:     standby
+    tick B:     active
+    submit A j: copying | 1 A>B COPY j
+    deliver 1:  sent | 2 B>P PRINT j | 3 B>A MOVED j
+    deliver 3:  moved
+    deliver 2:  ok | 4 P>B DONE j
+    clear A:    cleared 0
+    show A:     primary j=moved
+    tick A:     primary | 5 A>B BEAT | 6 A>P QUERY j
+    deliver 6:  ok | 7 P>A DONE j
+    deliver 7:  done | 8 A>B DONE j
+    clear A:    cleared 1
+    show A:     primary
+    show B:     active j=sent
+    deliver 8:  done
+    show B:     active j=done
+    tick A:     primary | 9 A>B BEAT
+    """)
+}
+
+test "returning B can be cleared, and no change of role brings a job back" with scenarios {
+  expect_transcript("""
+    tick B:     standby
+    tick B:     standby
+    tick B:     active
+    submit B j: sent | 1 B>P PRINT j
+    submit B k: sent | 2 B>P PRINT k
+    deliver 1:  ok | 3 P>B DONE j
+    deliver 3:  done
+    failback B: returning | 4 B>A OFFER
+    clear B:    cleared 1
+    show B:     returning k=sent
+    deliver 4:  primary | 5 A>B ACCEPT
+    deliver 5:  standby
+    show B:     standby k=sent
+    tick B:     standby | 6 B>P QUERY k
+    tick B:     standby | 7 B>P QUERY k
+    tick B:     active | 8 B>P QUERY k
+    show B:     active k=sent
+    """)
+}
+
 test "a missing message stops the run" with scenarios {
   expect_run("show B\ndeliver 1\nshow A\n", CommandResult {
     exit_code: 1,
@@ -521,6 +654,20 @@ test "a failback at the printer is malformed" with scenarios {
   expect_run("show B\nfailback P\n", CommandResult {
     exit_code: 2,
     stdout: "standby\n",
+    stderr: "line 2: malformed\n",
+  })
+}
+
+test "a clear at the printer, or of one job, is malformed" with scenarios {
+  expect_run("clear A\nclear P\nshow A\n", CommandResult {
+    exit_code: 2,
+    stdout: "cleared 0\n",
+    stderr: "line 2: malformed\n",
+  })
+
+  expect_run("submit A j\nclear A j\nshow A\n", CommandResult {
+    exit_code: 2,
+    stdout: "copying | 1 A>B COPY j\n",
     stderr: "line 2: malformed\n",
   })
 }

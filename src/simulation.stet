@@ -324,7 +324,7 @@ fn post(edit network: List<Envelope>, from: Node, take outcome: Outcome) -> Text
       == (has_grant(old network, job) or has_message((old outcome).sends, :grant, job))
   }
 
-  var line: Text = answer_word(outcome.answer)
+  var line = answer_text(outcome.answer)
   for Send { to, message } in take outcome.sends {
     line.add(" | {network.size + 1} {from.label}>{to.label} ")
     match message {
@@ -340,13 +340,14 @@ fn post(edit network: List<Envelope>, from: Node, take outcome: Outcome) -> Text
   line
 }
 
-fn answer_word(answer: Answer) -> Str {
+fn answer_text(answer: Answer) -> Text {
   match answer {
     :ok => "ok"
     :down => "down"
     :refused => "refused"
     :role(role) => role.name
     :state(state) => state.name
+    :cleared(count) => "cleared {count}"
     :unknown_job => panic("a spooler was sent a message about a job that it can't know")
   }
 }

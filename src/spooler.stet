@@ -1,4 +1,4 @@
-// The step function of a spooler, A or B. The numbers R1 to R15 and P1 to P9 refer to SPEC.md.
+// The step function of a spooler, A or B. The numbers R1 to R16 and P1 to P11 refer to SPEC.md.
 part spooler_terms
 
 import ./jobs { Jobs, State }
@@ -16,6 +16,7 @@ pub type Event =
   | release(Job)
   | tick
   | failback
+  | clear
   | crash
   | restart
   | receive(from: Node, Message)
@@ -26,6 +27,7 @@ pub type Answer =
   | refused
   | role(Role)
   | state(State)
+  | cleared(count: Int)
   | unknown_job  // No run gives this, as the claims on Simulation prove.
 
 pub data Outcome { answer: Answer, sends: List<Send> = [] }
@@ -131,6 +133,7 @@ pub fn Spooler.step(edit self, event: Event) -> Outcome {
     :release(job) => @release(job)
     :tick => @tick()
     :failback => @fail_back()
+    :clear => Outcome { answer: :cleared(@jobs.clear_finished()) }
     :receive(from, message) => @receive(from, message)
   }
 }

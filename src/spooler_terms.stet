@@ -198,7 +198,8 @@ spec fn after_message(role: Role, kind: Kind, state: State?) -> State? {
 pub spec fn subject(event: Event) -> Job? {
   match event {
     :submit(job) | :release(job) | :receive(_, :about(_, job)) => job
-    :tick | :failback | :crash | :restart | :receive(_, :beat | :offer(_) | :accept(_)) => none
+    :tick | :failback | :clear | :crash | :restart => none
+    :receive(_, :beat | :offer(_) | :accept(_)) => none
   }
 }
 
@@ -220,6 +221,7 @@ spec fn is_right_answer(answer: Answer, before: Spooler, event: Event, after: Sp
     :failback if before.role != :active => answer == :refused
     :tick | :failback | :receive(_, :offer(_) | :accept(_)) => answer == :role(after.role)
     :receive(_, :beat) => answer == :ok
+    :clear => answer is :cleared(_)
     :submit(_) if before.role == :standby => answer == :role(:standby)
     :release(job) if before.jobs.state(job) != :held => answer == :refused
     :submit(job) | :release(job) | :receive(_, :about(_, job)) => answer
