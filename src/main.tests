@@ -634,6 +634,61 @@ test "returning B can be cleared, and no change of role brings a job back" with 
     """)
 }
 
+test "no late message or repeated submit lists a cleared job, or prints it again" with scenarios {
+  expect_transcript("""
+    submit A j:  copying | 1 A>B COPY j
+    deliver 1:   queued | 2 B>A STORED j
+    deliver 2:   claiming | 3 A>B CLAIM j
+    deliver 3:   granted | 4 B>A GRANT j
+    deliver 4:   sent | 5 A>P PRINT j
+    deliver 5:   ok | 6 P>A DONE j
+    deliver 6:   done | 7 A>B DONE j
+    deliver 7:   done
+    clear A:     cleared 1
+    clear B:     cleared 1
+    submit A j:  done
+    release A j: refused
+    deliver 1:   done | 8 B>A MOVED j
+    deliver 2:   done
+    deliver 3:   done | 9 B>A MOVED j
+    deliver 4:   done
+    deliver 6:   done
+    deliver 7:   done
+    deliver 8:   done
+    tick B:      standby
+    tick B:      standby
+    tick B:      active
+    submit B j:  done
+    deliver 1:   done | 10 B>A MOVED j
+    show A:      primary
+    show B:      active
+    clear A:     cleared 0
+    clear B:     cleared 0
+    show P:      printer j=1
+    """)
+}
+
+test "A isn't allowed to print a job that B has printed and cleared" with scenarios {
+  expect_transcript("""
+    tick B:     standby
+    tick B:     standby
+    tick B:     active
+    submit B j: sent | 1 B>P PRINT j
+    deliver 1:  ok | 2 P>B DONE j
+    deliver 2:  done
+    clear B:    cleared 1
+    failback B: returning | 3 B>A OFFER
+    deliver 3:  primary | 4 A>B ACCEPT
+    deliver 4:  standby
+    submit A j: copying | 5 A>B COPY j
+    deliver 5:  done | 6 B>A MOVED j
+    deliver 6:  moved
+    show A:     primary j=moved
+    show B:     standby
+    show P:     printer j=1
+    """)
+}
+
 test "a missing message stops the run" with scenarios {
   expect_run("show B\ndeliver 1\nshow A\n", CommandResult {
     exit_code: 1,
@@ -720,7 +775,7 @@ test "command-line arguments are ignored" with scenarios {
 fn random_line(edit rng: random.Rng, message_count: Int) -> Text {
   node = ["A", "B"][rng.below(2)]
   job = ["b", "a-1", "a", "10", "9"][rng.below(5)]
-  match rng.below(42) {
+  match rng.below(44) {
     0..=3 => "submit {node} {job}"
     4..=8 => "release {node} {job}"
     9..=10 => "tick A"
@@ -730,8 +785,9 @@ fn random_line(edit rng: random.Rng, message_count: Int) -> Text {
     19 => "show {node}"
     20 => "show P"
     21..=22 => "failback {node}"
+    23..=24 => "clear {node}"
     _ if message_count == 0 => "submit A {job}"
-    23..=26 => "deliver {1 + rng.below(message_count)}"
+    25..=28 => "deliver {1 + rng.below(message_count)}"
     else => "deliver {message_count - rng.below(min(message_count, 3))}"
   }
 }
@@ -760,6 +816,7 @@ test "a run with hundreds of jobs prints what the model does" (seed: u32) with s
         0 => "tick A"
         1..=3 => if round < 5 { "restart B" } else { "tick B" }
         4..=6 => "show {["A", "B", "P"][at - 4]}"
+        7 if round % 3 == 2 => "clear {["A", "B"][rng.below(2)]}"
         _ if at % 5 == 0 => "submit {node} {rng.below(1000)}"
         _ if at % 5 == 1 => "deliver {1 + rng.below(count)}"
         else => "deliver {count}"

@@ -6,6 +6,7 @@ type ModelNode {
   is_down: Bool = false,
   silence: Int = 0,
   jobs: Map<Text, Text> = Map(),
+  dropped: List<Text> = [],                // The jobs that `clear` has taken off the list.
   released_after: Map<Text, Int> = Map(),  // The last message before each job's latest release.
 }
 
@@ -58,6 +59,11 @@ fn Model.answer(edit self, words: [Str]) -> Text {
       "sent"
     }
     ["tick", name] => @tick(name)
+    ["clear", name] => {
+      done = @listed(name).filter(job => @state(name, job) == "done")
+      @nodes[name].dropped.extend(done)
+      "cleared {done.size}"
+    }
     ["failback", name] => {
       if @nodes[name].role != "active" { return "refused" }
       @nodes["B"].role = "returning"
@@ -77,6 +83,10 @@ fn Model.send(edit self, from: Str, to: Str, kind: Str, job: Str) {
   @messages.push(ModelMessage { from, to, kind, job })
 }
 
+fn Model.listed(self, name: Str) -> List<Text> {
+  @nodes[name].jobs.keys().sorted().filter(job => not @nodes[name].dropped.has(job))
+}
+
 fn Model.show(self, name: Str) -> Text {
   if name == "P" {
     var jobs = @printed.values().sorted()
@@ -86,7 +96,7 @@ fn Model.show(self, name: Str) -> Text {
 
   node = @nodes[name]
   role: Text = if node.is_down { "down" } else { node.role }
-  role + node.jobs.keys().sorted().map(job => " {job}={node.jobs[job]}").join("")
+  role + @listed(name).map(job => " {job}={node.jobs[job]}").join("")
 }
 
 fn Model.submit(edit self, name: Str, job: Str) -> Text {
