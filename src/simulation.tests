@@ -37,6 +37,8 @@ type Run {
   fresh: Map<(Node, Job), Set<Int>> = Map(),
   // The OFFERs that B has sent by or since its latest failback, and their replies.
   fresh_offers: Set<Int> = Set(),
+  // The jobs that were `done` when their spooler was cleared.
+  cleared: List<(SpoolerName, Job)> = [],
 }
 
 fn Run.spooler(self, name: SpoolerName) -> read Spooler {
@@ -62,6 +64,12 @@ fn Run.held(self) -> List<(SpoolerName, Job)> {
 // Runs the command, and notes what an observer sees of it.
 fn Run.observe(edit self, command: Command) {
   sent_before = @simulation.network.size
+  if command is :event(name, :clear) and @spooler(name).is_up {
+    for (job, state) in @spooler(name).jobs.in_order() {
+      if state == :done { @cleared.push((name, job)) }
+    }
+  }
+
   line = @simulation.run(command)
   if command is :event(name, :release(job)) and line.starts_with("sent") {
     @releases.push(job)
@@ -85,12 +93,14 @@ fn Run.observe(edit self, command: Command) {
   }
 }
 
-// Runs the command, and then checks P4, P5, P6, P8 and P9.
+// Runs the command, and then checks P4 to P6, and P8 to P11.
 fn Run.check(edit self, command: Command) {
+  if command is :event(name, :clear) { @check_clear(name) }
   held_before = @held()
   was_standby = @simulation.b.role == :standby
   sent_before = @simulation.network.size
   @observe(command)
+  @check_cleared_jobs_stay_off()
   if @simulation.b.role == :standby and not was_standby {
     expect command is :deliver(number) and @fresh_offers.has(number)
   }
@@ -110,6 +120,29 @@ fn Run.check(edit self, command: Command) {
 
   for (job, state) in @simulation.a.jobs.in_order() {
     expect state == :copying or @simulation.b.jobs.state(job) is not none
+  }
+}
+
+// Tries P10 and P11 on a copy of the simulation.
+fn Run.check_clear(self, name: SpoolerName) {
+  before = @spooler(name).jobs.in_order()
+  var next = copy @simulation
+  line = next.run(:event(name, :clear))
+  after = (if name == :a { next.a } else { next.b }).jobs.in_order()
+  if @spooler(name).is_up {
+    expect after == before.filter(((_, state)) => state != :done)
+    expect line == "cleared {before.size - after.size}"
+  } else {
+    expect after == before and line == "down"
+  }
+}
+
+// R16, and P5 for the jobs that A no longer lists.
+fn Run.check_cleared_jobs_stay_off(self) {
+  for (name, job) in @cleared {
+    jobs = @spooler(name).jobs
+    expect jobs.state(job) == :done and jobs.in_order().all(((listed, _)) => listed != job)
+    expect @simulation.b.jobs.state(job) is not none
   }
 }
 
@@ -156,7 +189,7 @@ fn Run.choices(self, jobs: [Job]) -> List<Command> {
   var choices = List.filled_by(@simulation.network.size, at => Command.deliver(at + 1))
   for name in SpoolerName.all {
     choices.extend([:event(name, :tick), :event(name, :crash), :event(name, :restart)])
-    choices.push(:event(name, :failback))
+    choices.extend([:event(name, :failback), :event(name, :clear)])
     for job in jobs {
       choices.extend([:event(name, :submit(job)), :event(name, :release(job))])
     }
@@ -182,13 +215,15 @@ fn Run.summary(self) -> Text {
 
   spoolers = "{a.is_up} {a.jobs.in_order()} {b.is_up} {b.role} {b.silence} {b.jobs.in_order()}"
   releases = "{@releases.size} {a.release_count("j")} {b.release_count("j")}"
-  "{spoolers} {show_printer(printer)} {releases} {b.failbacks} {messages.sorted()}"
+  cleared = SpoolerName.all.map(name => @cleared.has((name, "j")))
+  "{spoolers} {cleared} {show_printer(printer)} {releases} {b.failbacks} {messages.sorted()}"
 }
 
-// Checks P4 to P9 in every state that one job can reach within these limits.
-fn check_every_state(max_releases: Int, max_failbacks: Int) {
+// Checks P4 to P11 in every state that one job can reach within these limits. `max_cleared` is how
+// many of the spoolers may have cleared it.
+fn check_every_state(max_releases: Int, max_failbacks: Int, max_cleared: Int = 0) {
   var seen = Set<Text>(), waiting = Deque<Run>()
-  var most_copies = 0, held_on_paper = 0, most_failbacks = 0
+  var most_copies = 0, held_on_paper = 0, most_failbacks = 0, most_cleared = 0
   waiting.push_back(Run {})
   while waiting.pop_front() is some(run) {
     for (_, copies) in run.simulation.printer.copies_in_order() {
@@ -197,11 +232,14 @@ fn check_every_state(max_releases: Int, max_failbacks: Int) {
 
     b = run.simulation.b
     if b.role == :standby { most_failbacks = max(most_failbacks, b.failbacks) }
+    most_cleared = max(most_cleared, run.cleared.size)
     held_on_paper += run.check_held_jobs_finish()
     for command in run.choices(["j"]) {
       var next = copy run
       next.check(command)
-      if next.releases.size > max_releases or next.simulation.b.failbacks > max_failbacks {
+      if next.releases.size > max_releases
+          or next.simulation.b.failbacks > max_failbacks
+          or next.cleared.size > max_cleared {
         continue
       }
 
@@ -211,6 +249,7 @@ fn check_every_state(max_releases: Int, max_failbacks: Int) {
 
   expect most_copies == 1 + max_releases  // The search gets as far as the limit that P4 sets.
   expect most_failbacks == max_failbacks
+  expect most_cleared == max_cleared
   expect held_on_paper > 0
 }
 
@@ -229,7 +268,13 @@ test "P4 to P9 hold in every state that one job can reach, with up to two failba
   check_every_state(max_releases: 0, max_failbacks: 2)
 }
 
-test "P4 to P9 hold in a long random run with several jobs" (seed: u32) {
+test "P4 to P11 hold in every state that one job can reach, with clears and a release or failback" {
+  set_time_limit(480s)
+  releases = each(0, 1)
+  check_every_state(max_releases: releases, max_failbacks: 1 - releases, max_cleared: 2)
+}
+
+test "P4 to P11 hold in a long random run with several jobs" (seed: u32) {
   var rng = random.new(seed), run = Run {}
   for _ in 0..200 {
     choices = run.choices(["a", "b", "c"])
