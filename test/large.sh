@@ -66,3 +66,29 @@ awk -v jobs=$jobs 'BEGIN {
 }' > in
 timeout 60 "$PROGRAM" < in > out
 expect_equal "$(grep -c '^standby$' out)" $jobs
+
+# A prints every job. After the first half, both lists are cleared and shown after each job, which
+# must cost nothing for the jobs that were cleared before, even in one large batch.
+awk -v jobs=$jobs 'BEGIN {
+  for (job = 0; job < jobs; job++) {
+    print "submit A job-" job
+    for (message = 1; message <= 7; message++) print "deliver " (7 * job + message)
+    if (job >= jobs / 2) print "show A\nclear A\nclear B\nshow B"
+  }
+}' > in
+timeout 60 "$PROGRAM" < in > out
+expect_equal "$(grep -c "^cleared $((jobs / 2 + 1))\$" out)" 2
+expect_equal "$(grep -c '^cleared 1$' out)" $((jobs - 2))
+expect_equal "$(grep -c '^primary job-[0-9]*=done$' out)" $((jobs / 2 - 1))
+expect_equal "$(grep -c '^standby$' out)" $((jobs / 2))
+
+# Both spoolers are cleared as unfinished jobs pile up. There's nothing to take off their lists.
+awk -v jobs=$jobs 'BEGIN {
+  for (job = 0; job < jobs; job++) {
+    print "submit A job-" job "\ndeliver " (2 * job + 1) "\nclear A\nclear B"
+  }
+  print "show B"
+}' > in
+timeout 60 "$PROGRAM" < in > out
+expect_equal "$(grep -c '^cleared 0$' out)" $((2 * jobs))
+expect_equal "$(tail -n 1 out | tr ' ' '\n' | grep -c '=queued$')" $jobs
