@@ -37,11 +37,13 @@ pub fn Jobs.state(self, job: Job) -> State? {
 }
 
 pub spec fn Jobs.is_cleared(self, job: Job) -> Bool { @cleared.has(job) }
+pub spec fn Jobs.listed_count(self) -> Int { @unfinished.size + @finished.size }
 
 pub fn Jobs.set(edit self, job: Job, state: State) {
   proved require @state(job) != :done
   claim @state(job) == state
   claim every other: Job { other == job or @state(other) == (old self).state(other) }
+  claim every other: Job { @is_cleared(other) == (old self).is_cleared(other) }
 
   if state == :done {
     @unfinished.swap_remove(job)
@@ -55,6 +57,10 @@ pub fn Jobs.set(edit self, job: Job, state: State) {
 
 // Takes the `done` jobs off the list, and returns how many there were.
 pub fn Jobs.clear_finished(edit self) -> Int {
+  claim every job: Job { @state(job) == (old self).state(job) }
+  claim every job: Job { @is_cleared(job) == (@state(job) == :done) }
+  claim result == (old self).listed_count() - @listed_count()
+
   // `Set.clear` would keep the room that the largest batch took.
   batch = replace(edit @finished, Set())
   @cleared.add_all(batch)
@@ -91,6 +97,8 @@ pub fn Jobs.in_order(self) -> List<(Job, State)> {
   claim every job: Job {
     @state(job) is none or @is_cleared(job) or any (listed, _) in result { listed == job }
   }
+
+  claim result.size == @listed_count()
 
   (@unfinished.keys() + @finished.keys()).sorted()
     .map(job => (job, @unfinished.get(job) else :done))

@@ -105,6 +105,11 @@ pub fn Spooler.step(edit self, event: Event) -> Outcome {
     @release_count(job) == next_release_count(old self, event, job)
   }
 
+  // R16: only `clear` takes a job off the list, and nothing puts one back.
+  claim every job: Job {
+    @jobs.is_cleared(job) == next_is_cleared(old self, event, job)
+  }
+
   claim @role is :primary | :active or @silence == next_silence(old self, event)
   claim @is_up == (event is :restart or (old @is_up and event is not :crash))
 
@@ -142,6 +147,8 @@ fn send(to: Node, kind: Kind, job: Job) -> Send { Send { to, message: :about(kin
 
 // Gives the job a new state, and returns the message that goes with the change.
 fn Spooler.advance(edit self, job: Job, state: State, to: Node, kind: Kind) -> List<Send> {
+  proved require @jobs.state(job) != :done
+
   @jobs.set(job, state)
   [send(to, kind, job)]
 }

@@ -134,6 +134,9 @@ pub spec fn follows_rules(before: Spooler, event: Event, after: Spooler) -> Bool
     and after.is_up == (event is :restart or (before.is_up and event is not :crash))
     and (after.role is :primary | :active or after.silence == next_silence(before, event))
     and (every job: Job { after.jobs.state(job) == next_state(before, event, job) })
+    and (every job: Job {
+      after.jobs.is_cleared(job) == next_is_cleared(before, event, job)
+    })
     and every job: Job {
       after.release_count(job) == next_release_count(before, event, job)
     }
@@ -174,6 +177,11 @@ spec fn next_state(node: Spooler, event: Event, job: Job) -> State? {
 spec fn next_release_count(node: Spooler, event: Event, job: Job) -> Int {
   is_released = node.is_up and event == :release(job) and node.jobs.state(job) == :held
   node.release_count(job) + if is_released { 1 } else { 0 }
+}
+
+// R16
+spec fn next_is_cleared(node: Spooler, event: Event, job: Job) -> Bool {
+  node.jobs.is_cleared(job) or (node.is_up and event is :clear and node.jobs.state(job) == :done)
 }
 
 spec fn after_takeover(state: State?) -> State? {
@@ -221,7 +229,8 @@ spec fn is_right_answer(answer: Answer, before: Spooler, event: Event, after: Sp
     :failback if before.role != :active => answer == :refused
     :tick | :failback | :receive(_, :offer(_) | :accept(_)) => answer == :role(after.role)
     :receive(_, :beat) => answer == :ok
-    :clear => answer is :cleared(_)
+    :clear =>
+      answer is :cleared(count) and count == before.jobs.listed_count() - after.jobs.listed_count()
     :submit(_) if before.role == :standby => answer == :role(:standby)
     :release(job) if before.jobs.state(job) != :held => answer == :refused
     :submit(job) | :release(job) | :receive(_, :about(_, job)) => answer
