@@ -266,6 +266,19 @@ pub proof fn tick_asks_about_own_job(start: Simulation, end: Simulation, job: Jo
   prove carries(sent_since(start, end), :about(:query(start.b.release_count(job)), job))
 }
 
+// P10 and P11, for the lists that `show` is written from before and after a `clear`.
+pub proof fn clear_drops_just_done_jobs(start: Simulation, end: Simulation, name: SpoolerName) {
+  require spooler_acted(start, name, :clear, end)
+
+  claim every (job, state) in spooler_of(start, name).jobs.in_order() {
+    state == :done or spooler_of(end, name).jobs.in_order().has((job, state))
+  }
+
+  claim if spooler_of(start, name).is_up {
+    every (_, state) in spooler_of(end, name).jobs.in_order() { state != :done }
+  }
+}
+
 // `number` is that of the message received, or 0 for any other event.
 fn Simulation.step(edit self, name: SpoolerName, event: Event, number: ProofOnly<Int>) -> Text {
   proved require if event is :receive(from, message) {
