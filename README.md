@@ -1,6 +1,6 @@
 # Failover print job spooler
 
-Simulates a primary spooler A, a standby B and a printer P, on a network that can lose, reorder and repeat messages. B takes over when A goes quiet, and `failback B` hands printing back once A answers. B then finishes the jobs that it took on, as A's standby. A job whose outcome is unknown is queried or held for the operator, and never reprinted automatically. Each tick asks the printer about `held` and `moved` jobs too, and an UNSEEN that answers a QUERY from before a release doesn't undo that release. SPEC.md has the events and the rules, and NOTES.md what was decided where it's silent.
+Simulates a primary spooler A, a standby B and a printer P, on a network that can lose, reorder and repeat messages. B takes over when A goes quiet, and `failback B` hands printing back once A answers. B then finishes the jobs that it took on, as A's standby. A job whose outcome is unknown is queried or held for the operator, and never reprinted automatically. Each tick asks the printer about `held` and `moved` jobs too, and an UNSEEN that answers a QUERY from before a release doesn't undo that release. `clear A` or `clear B` takes the `done` jobs off that spooler's list. It still remembers them, so a late message or a repeated submit doesn't print one again. SPEC.md has the events and the rules, and NOTES.md what was decided where it's silent.
 
 ## Running it
 `stet build` writes the program to tmp/main. It reads one event per line, and prints the answer and the messages sent. Here B takes over a job that A never had permission to print:
@@ -14,16 +14,18 @@ Simulates a primary spooler A, a standby B and a printer P, on a network that ca
     ok | 4 P>B DONE j
     printer j=1
 
-It exits with 2 at a malformed line, with 1 at a message that was never sent, and with 3 if it can't read its input or write its output. `deliver` takes at most nine digits, so a message after number 999,999,999 can't be delivered. Any message can be delivered again, so memory grows with the number sent, and each tick sends one for every job that's waiting, `held` or `moved`. A million jobs with eight million messages took about 3.5 seconds and 700 MB.
+It exits with 2 at a malformed line, with 1 at a message that was never sent, and with 3 if it can't read its input or write its output. `deliver` takes at most nine digits, so a message after number 999,999,999 can't be delivered. Any message can be delivered again, so memory grows with the number sent, and each tick sends one for every job that's waiting, `held` or `moved`. `clear` doesn't free a job's memory, but neither it nor `show A` or `show B` looks at the jobs that were cleared before. A million jobs with eight million messages took about 3.5 seconds and 700 MB.
 
 ## What's proved
-**Of every run,** with any number of jobs, releases, takeovers and failbacks, and any loss, order, repetition and crashes (`Simulation` in src/simulation.stet):
+**Of every run,** with any number of jobs, releases, takeovers, failbacks and clears, and any loss, order, repetition and crashes (`Simulation` in src/simulation.stet):
 - **P4.** A job never has more copies than one plus its successful releases.
 - **P5.** B knows every job that A holds beyond `copying`.
 - **P6.** A job becomes `held` exactly when it's `sent`, and its running spooler gets an UNSEEN that answers a QUERY which that spooler sent after all its own successful releases of the job.
 - **P7.** If a `held` job is on paper, a tick of its running spooler sends a QUERY. Delivering that and then its reply, with no other event in between, makes the job `done` without another copy.
 - **P8.** B goes back to `standby` exactly when it's running and `returning`, and gets an ACCEPT that answers an OFFER sent by or since its latest successful `failback`.
 - **P9.** In every role, running B replies to each COPY and CLAIM, and each of its ticks sends a QUERY for every job that it had `sent` or `held` as the tick began.
+- **P10.** Every unfinished job that's on a spooler's list before a `clear` is on it afterward, in the same state.
+- **P11.** Right after a running spooler is cleared, its list has no `done` job.
 - A job that's `done` at either spooler has been printed. A job that's `moved` at A is `sent`, `held` or `done` at B.
 - No delivery leaves its job unknown to the spooler that takes it, a case that the spec has no answer for. No other command panics either.
 - The nodes start up and empty, with B a standby. A message, or any command but `show`, reaches the node that it names and changes no other. `show` changes none. What a spooler must send reaches the network, and the printer replies to whoever asked.
@@ -34,22 +36,23 @@ It exits with 2 at a malformed line, with 1 at a message that was never sent, an
 - Once a job is `granted`, `sent`, `held`, `moved` or `done` at a spooler, or that spooler has sent its PRINT, only the operator's release makes that spooler send a PRINT for it.
 - **The handshake.** B sends GRANT only as a standby and for a job that it leaves `granted`, and STORED or MOVED only for a job that it knows. It sends each of the three exactly when R3 and R9 say.
 - Every other message is sent exactly when the rules say too, so a tick retries every job that R7 lists, and a takeover asks about every `granted`, `sent` or `held` job. That includes OFFER and ACCEPT.
-- The answer, each job's state and count of releases, the role, standby or returning B's silence count and whether the node is up are what R2 to R15 say.
-- **P2.** No job is removed, and a `done` job stays `done`.
+- The answer, each job's state and count of releases, the role, standby or returning B's silence count and whether the node is up are what R2 to R16 say.
+- A job leaves the list exactly when it's `done` and its running spooler gets `clear`, and nothing puts it back. The count that `clear` answers is how much shorter the list got.
+- **P2.** No job is forgotten, and a `done` job stays `done`, even once it's cleared.
 - **P3.** An answer of `down` or `refused` changes nothing and sends nothing.
 
 **Of the printer** (src/printer.stet):
 - It makes one copy for each distinct PRINT number, and no others, and replies DONE to every PRINT.
 - It replies UNSEEN to a QUERY for a job that it has never printed, and DONE to any other.
 
-**Of the lists that `show` is written from** (`Jobs.in_order` and `Printer.copies_in_order`): they have every job with its state, or every printed job with its copies, and no others.
+**Of the lists that `show` is written from** (`Jobs.in_order` and `Printer.copies_in_order`): they have every job that hasn't been cleared, with its state, or every printed job with its copies, and no others.
 
 The proofs start from a parsed command, and stop before the answer and the messages are written as text. Apart from P7, they say what may happen, and not that a job is ever finished. A job can still be on paper and `held`, until its spooler gets a DONE for it. They don't cover running out of memory.
 
 ## What's only tested
 - That no message but PRINT is sent twice in a step, and the order of messages and of listed jobs.
 - That `main` runs each command in turn, that `show` reads the node that it names, and the text of each line.
-- Those are compared with a separate plain model on random runs of five jobs and of hundreds, and with worked examples. P4 to P9 are also checked from the outside, in random runs with three jobs, and in every state that one job can reach with up to two releases, up to two failbacks, or one of each.
+- Those are compared with a separate plain model on random runs of five jobs and of hundreds, and with worked examples. P4 to P11 are also checked from the outside, in random runs with three jobs, and in every state that one job can reach with up to two releases, up to two failbacks, or one of each. Those searches stop at a job's first clear. Another goes on through clears at both spoolers, with one release or one failback.
 - Parsing is tested on every ASCII character of a job name, and on every line of up to three arguments from a few good and bad words. Line numbers, line endings and exit codes have example tests.
 - test/lost_output.sh cuts the output off at several places, and checks that the exit code says so.
-- test/large.sh runs 200,000 jobs through the built program: printed by A, taken over by B, held and released, queued at a ticking standby, and with a takeover and a failback for each.
+- test/large.sh runs 200,000 jobs through the built program: printed by A, taken over by B, held and released, queued at a ticking standby, with a takeover and a failback for each, and with a `clear` after each. That's the only check on the speed of `clear` and `show`.
