@@ -18,25 +18,26 @@ It exits with 2 at a malformed line, with 1 at a message that was never sent, an
 
 ## What's proved
 **Of every run,** with any number of jobs, releases, takeovers, failbacks and clears, and any loss, order, repetition and crashes (`Simulation` in src/simulation.stet):
-- **P4.** A job never has more copies than one plus its successful releases.
-- **P5.** B knows every job that A holds beyond `copying`.
-- **P6.** A job becomes `held` exactly when it's `sent`, and its running spooler gets an UNSEEN that answers a QUERY which that spooler sent after all its own successful releases of the job.
+- **P4.** A job never has more copies than one plus its successful releases, at A and B together.
+- **P5.** B knows every job that A has taken beyond `copying`.
+- **P6.** A job becomes `held` exactly when it's `sent`, and its running spooler gets an UNSEEN for it that isn't old. An UNSEEN is old if that spooler has released the job since it sent the QUERY.
 - **P7.** If a `held` job is on paper, a tick of its running spooler sends a QUERY. Delivering that and then its reply, with no other event in between, makes the job `done` without another copy.
 - **P8.** B goes back to `standby` exactly when it's running and `returning`, and gets an ACCEPT that answers an OFFER sent by or since its latest successful `failback`.
 - **P9.** In every role, running B replies to each COPY and CLAIM, and each of its ticks sends a QUERY for every job that it had `sent` or `held` as the tick began.
 - **P10.** Every unfinished job that's on a spooler's list before a `clear` is on it afterward, in the same state.
 - **P11.** Right after a running spooler is cleared, its list has no `done` job.
 - A job that's `done` at either spooler has been printed. A job that's `moved` at A is `sent`, `held` or `done` at B.
-- No delivery leaves its job unknown to the spooler that takes it, a case that the spec has no answer for. No other command panics either.
-- The nodes start up and empty, with B a standby. A message, or any command but `show`, reaches the node that it names and changes no other. `show` changes none. What a spooler must send reaches the network, and the printer replies to whoever asked.
+- No command panics. In particular, a running spooler that gets a message about a job always has a state to answer with.
+- The nodes start up and empty, with B a standby.
+- A message, or any command but `show`, reaches the node that it names and changes no other. `show` changes none. What a spooler must send reaches the network, and the printer replies to whoever asked.
 - A message keeps its number. `deliver` fails just for a number that was never sent, and then changes nothing.
 
 **Of one step of one spooler,** from any state and for any event (`Spooler.step` in src/spooler.stet):
-- **P1.** It sends PRINT for a job exactly in the four cases that SPEC.md lists, only one, and only to the printer. Every other message goes to the right node too.
+- **P1.** It sends PRINT for a job exactly in the four cases that SPEC.md lists, and then just one. Every message goes to the right node.
 - Once a job is `granted`, `sent`, `held`, `moved` or `done` at a spooler, or that spooler has sent its PRINT, only the operator's release makes that spooler send a PRINT for it.
 - **The handshake.** B sends GRANT only as a standby and for a job that it leaves `granted`, and STORED or MOVED only for a job that it knows. It sends each of the three exactly when R3 and R9 say.
 - Every other message is sent exactly when the rules say too, so a tick retries every job that R7 lists, and a takeover asks about every `granted`, `sent` or `held` job. That includes OFFER and ACCEPT.
-- The answer, each job's state and count of releases, the role, standby or returning B's silence count and whether the node is up are what R2 to R16 say.
+- It follows R2 to R16 in its answer, its role, whether it's up, and each job's state and count of releases. So does B's silence count, while B is `standby` or `returning`.
 - A job leaves the list exactly when it's `done` and its running spooler gets `clear`, and nothing puts it back. The count that `clear` answers is how much shorter the list got.
 - **P2.** No job is forgotten, and a `done` job stays `done`, even once it's cleared.
 - **P3.** An answer of `down` or `refused` changes nothing and sends nothing.
@@ -45,12 +46,14 @@ It exits with 2 at a malformed line, with 1 at a message that was never sent, an
 - It makes one copy for each distinct PRINT number, and no others, and replies DONE to every PRINT.
 - It replies UNSEEN to a QUERY for a job that it has never printed, and DONE to any other.
 
-**Of the lists that `show` is written from** (`Jobs.in_order` and `Printer.copies_in_order`): they have every job that hasn't been cleared, with its state, or every printed job with its copies, and no others.
+**Of the lists that `show` is written from** (`Jobs.in_order` and `Printer.copies_in_order`): a spooler's list has just the jobs that it knows and hasn't cleared, each with its state. The printer's has just the printed jobs, each with its copies.
 
-The proofs start from a parsed command, and stop before the answer and the messages are written as text. Apart from P7, they say what may happen, and not that a job is ever finished. A job can still be on paper and `held`, until its spooler gets a DONE for it. They don't cover running out of memory.
+The proofs start from a parsed command, and stop before the answer and the messages are written as text. Apart from P7, they say what may happen, and not that a job is ever finished. They don't cover running out of memory.
+
+`held` doesn't mean unprinted. A `held` job may be on paper already, its PRINT may still be on its way, or the other spooler may have released it. Releasing it can then make an extra copy, which P4 allows.
 
 ## What's only tested
-- That no message but PRINT is sent twice in a step, and the order of messages and of listed jobs.
+- That no message but PRINT is sent twice in a step, that `show P` lists no job twice, and the order of messages and of listed jobs.
 - That `main` runs each command in turn, that `show` reads the node that it names, and the text of each line.
 - Those are compared with a separate plain model on random runs of five jobs and of hundreds, and with worked examples. P4 to P11 are also checked from the outside, in random runs with three jobs, and in every state that one job can reach with up to two releases, up to two failbacks, or one of each. Those searches stop at a job's first clear. Another goes on through clears at both spoolers, with one release or one failback.
 - Parsing is tested on every ASCII character of a job name, and on every line of up to three arguments from a few good and bad words. Line numbers, line endings and exit codes have example tests.
