@@ -31,8 +31,10 @@ The program follows SPEC.md in each of these, but each could hurt an operator. C
 - Signals, stopping and continuing during writes, a closed or full standard error, and stray arguments.
 - An input file that's reached by a link, partly read already, or replaced, cut or extended during the run.
 - 100 million messages with nine-digit deliveries and 5.3 GB of output (13 seconds, 7.7 GB of memory), and a bad line at number 4,294,967,301. The last answers and the line numbers were right.
-
-Running out of memory wasn't tried.
+- 20,000 random runs, most with a byte added, changed or dropped, a Unicode space put in, or the input cut short or doubled, against a third model that also parses. Output and errors shared one pipe. Every line, its order and every exit code matched.
+- Running out of memory, with the data limited to 200 MB and to 400 MB. Each run says so and exits with 102, and its output ends with a whole line.
+- Half a million rounds of `show` and `clear`, with a tick or a resubmitted name, when just one job is left of 500,000. Each run took under 2 seconds.
+- A folder as input (exit 3), and output appended to the input file (exit 2, at the first answer).
 
 ### For the owner to decide
 These follow SPEC.md too. The numbers go on from the first review's, and START is as it is there.
