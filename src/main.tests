@@ -689,6 +689,69 @@ test "A isn't allowed to print a job that B has printed and cleared" with scenar
     """)
 }
 
+test "a new job with a cleared name is refused, and one with a new name starts" with scenarios {
+  expect_transcript("""
+    submit A payroll:   copying | 1 A>B COPY payroll
+    deliver 1:          queued | 2 B>A STORED payroll
+    deliver 2:          claiming | 3 A>B CLAIM payroll
+    deliver 3:          granted | 4 B>A GRANT payroll
+    deliver 4:          sent | 5 A>P PRINT payroll
+    deliver 5:          ok | 6 P>A DONE payroll
+    deliver 6:          done | 7 A>B DONE payroll
+    deliver 7:          done
+    clear A:            cleared 1
+    clear B:            cleared 1
+    submit A payroll:   refused
+    show A:             primary
+    submit A payroll-2: copying | 8 A>B COPY payroll-2
+    show P:             printer payroll=1
+    """)
+}
+
+test "only a running spooler that has cleared a name refuses it" with scenarios {
+  expect_transcript("""
+    submit A j: copying | 1 A>B COPY j
+    deliver 1:  queued | 2 B>A STORED j
+    deliver 2:  claiming | 3 A>B CLAIM j
+    deliver 3:  granted | 4 B>A GRANT j
+    deliver 4:  sent | 5 A>P PRINT j
+    deliver 5:  ok | 6 P>A DONE j
+    deliver 6:  done | 7 A>B DONE j
+    deliver 7:  done
+    clear B:    cleared 1
+    submit A j: done
+    submit B j: standby
+    clear A:    cleared 1
+    crash A:    ok
+    submit A j: down
+    restart A:  ok
+    submit A j: refused
+    deliver 6:  done
+    deliver 1:  done | 8 B>A MOVED j
+    show A:     primary
+    """)
+}
+
+test "active and returning B refuse a cleared name, but still answer A's COPY" with scenarios {
+  expect_transcript("""
+    tick B:     standby
+    tick B:     standby
+    tick B:     active
+    submit B j: sent | 1 B>P PRINT j
+    deliver 1:  ok | 2 P>B DONE j
+    deliver 2:  done
+    submit B j: done
+    clear B:    cleared 1
+    submit B j: refused
+    submit A j: copying | 3 A>B COPY j
+    deliver 3:  done | 4 B>A MOVED j
+    failback B: returning | 5 B>A OFFER
+    submit B j: refused
+    show B:     returning
+    show P:     printer j=1
+    """)
+}
+
 test "a missing message stops the run" with scenarios {
   expect_run("show B\ndeliver 1\nshow A\n", CommandResult {
     exit_code: 1,
