@@ -61,8 +61,8 @@ fn Run.held(self) -> List<(SpoolerName, Job)> {
   )
 }
 
-// Runs the command, and notes what an observer sees of it.
-fn Run.observe(edit self, command: Command) {
+// Runs the command, notes what an observer sees of it, and returns its line.
+fn Run.observe(edit self, command: Command) -> Text {
   sent_before = @simulation.network.size
   if command is :event(name, :clear) and @spooler(name).is_up {
     for (job, state) in @spooler(name).jobs.in_order() {
@@ -91,15 +91,21 @@ fn Run.observe(edit self, command: Command) {
       @fresh[(to, job)].add(at + 1)
     }
   }
+
+  line
 }
 
-// Runs the command, and then checks P4 to P6, and P8 to P11.
+// Runs the command, and then checks P4 to P6, and P8 to P12.
 fn Run.check(edit self, command: Command) {
   if command is :event(name, :clear) { @check_clear(name) }
   held_before = @held()
   was_standby = @simulation.b.role == :standby
   sent_before = @simulation.network.size
-  @observe(command)
+  line = @observe(command)
+  if command is :event(name, :submit(job)) and line.starts_with("done") {
+    expect show_spooler(@spooler(name)).contains(" {job}=done")
+  }
+
   @check_cleared_jobs_stay_off()
   if @simulation.b.role == :standby and not was_standby {
     expect command is :deliver(number) and @fresh_offers.has(number)
@@ -219,7 +225,7 @@ fn Run.summary(self) -> Text {
   "{spoolers} {cleared} {show_printer(printer)} {releases} {b.failbacks} {messages.sorted()}"
 }
 
-// Checks P4 to P11 in every state that one job can reach within these limits. `max_cleared` is how
+// Checks P4 to P12 in every state that one job can reach within these limits. `max_cleared` is how
 // many of the spoolers may have cleared it.
 fn check_every_state(max_releases: Int, max_failbacks: Int, max_cleared: Int = 0) {
   var seen = Set<Text>(), waiting = Deque<Run>()
@@ -268,13 +274,13 @@ test "P4 to P9 hold in every state that one job can reach, with up to two failba
   check_every_state(max_releases: 0, max_failbacks: 2)
 }
 
-test "P4 to P11 hold in every state that one job can reach, with clears and a release or failback" {
+test "P4 to P12 hold in every state that one job can reach, with clears and a release or failback" {
   set_time_limit(480s)
   releases = each(0, 1)
   check_every_state(max_releases: releases, max_failbacks: 1 - releases, max_cleared: 2)
 }
 
-test "P4 to P11 hold in a long random run with several jobs" (seed: u32) {
+test "P4 to P12 hold in a long random run with several jobs" (seed: u32) {
   var rng = random.new(seed), run = Run {}
   for _ in 0..200 {
     choices = run.choices(["a", "b", "c"])

@@ -115,6 +115,11 @@ pub fn Spooler.step(edit self, event: Event) -> Outcome {
 
   claim is_right_answer(result.answer, old self, event, self)
 
+  // P12, for any state and any command: what an operator is told of a job, `show` bears out.
+  claim if event is not :receive(_, _) and result.answer is :state(state) {
+    subject(event) is some(job) and @jobs.in_order().has((job, state))
+  }
+
   // P2
   claim every job: Job { keeps((old self).jobs.state(job), @jobs.state(job)) }
 
