@@ -1,7 +1,7 @@
 # Notes
 
 ## Open questions
-- Should `clear` free a job's name, or its memory? The ticket only speaks of the list, so it frees neither (R16). Submitting a cleared name to A, or to active or returning B, answers `done`, prints nothing and doesn't list it again. Forgetting the job would break rules 2, 4 and 5 below: a late COPY or a repeated submit could print the cheque again.
+None.
 
 ## Rules that must always hold
 1. A spooler asks for a print only when it has permission, takes over a job that nobody had permission for, gets a new job while active or returning, or is told to by the operator. A job whose outcome is unknown is queried or held (P1).
@@ -17,6 +17,7 @@
 11. A failback strands no job: in every role, running B replies to each COPY and CLAIM, and each of its ticks asks about every job that it has `sent` or `held` (P9).
 12. `clear` never takes an unfinished job off a list (P10).
 13. Right after a running spooler is cleared, its list has no `done` job (P11).
+14. A submit is never answered `done` for a job that isn't on that spooler's list (P12).
 
 ## Other rules
 - A message number may have leading zeros, so `deliver 007` delivers message 7. `deliver 0` is `missing`, and not `malformed`.

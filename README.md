@@ -1,6 +1,8 @@
 # Failover print job spooler
 
-Simulates a primary spooler A, a standby B and a printer P, on a network that can lose, reorder and repeat messages. B takes over when A goes quiet, and `failback B` hands printing back once A answers. B then finishes the jobs that it took on, as A's standby. A job whose outcome is unknown is queried or held for the operator, and never reprinted automatically. Each tick asks the printer about `held` and `moved` jobs too, and an UNSEEN that answers a QUERY from before a release doesn't undo that release. `clear A` or `clear B` takes the `done` jobs off that spooler's list. It still remembers them, so a late message or a repeated submit doesn't print one again. SPEC.md has the events and the rules, and NOTES.md what was decided where it's silent.
+Simulates a primary spooler A, a standby B and a printer P, on a network that can lose, reorder and repeat messages. B takes over when A goes quiet, and `failback B` hands printing back once A answers. B then finishes the jobs that it took on, as A's standby. A job whose outcome is unknown is queried or held for the operator, and never reprinted automatically. Each tick asks the printer about `held` and `moved` jobs too, and an UNSEEN that answers a QUERY from before a release doesn't undo that release. `clear A` or `clear B` takes the `done` jobs off that spooler's list. It still remembers them, so a late message doesn't print one again. SPEC.md has the events and the rules, and NOTES.md what was decided where it's silent.
+
+**Each new job needs a new name.** A name means one job for the whole run, at both spoolers, and `clear` frees neither the name nor its memory. Only a spooler that has cleared the name answers `refused` to a submit of it. One that still lists the job answers its state, even `done`. One that has never heard of the name accepts it, but as the same job, so it isn't printed again if the other spooler has printed it.
 
 ## Running it
 `stet build` writes the program to tmp/main. It reads one event per line, and prints the answer and the messages sent. Here B takes over a job that A never had permission to print:
@@ -39,6 +41,7 @@ It exits with 2 at a malformed line, with 1 at a message that was never sent, an
 - Every other message is sent exactly when the rules say too, so a tick retries every job that R7 lists, and a takeover asks about every `granted`, `sent` or `held` job. That includes OFFER and ACCEPT.
 - It follows R2 to R16 in its answer, its role, whether it's up, and each job's state and count of releases. So does B's silence count, while B is `standby` or `returning`.
 - A job leaves the list exactly when it's `done` and its running spooler gets `clear`, and nothing puts it back. The count that `clear` answers is how much shorter the list got.
+- **P12.** When a submit or a release answers a state, such as `done`, the job is on that spooler's list in that state.
 - **P2.** No job is forgotten, and a `done` job stays `done`, even once it's cleared.
 - **P3.** An answer of `down` or `refused` changes nothing and sends nothing.
 
@@ -55,7 +58,7 @@ The proofs start from a parsed command, and stop before the answer and the messa
 ## What's only tested
 - That no message but PRINT is sent twice in a step, that `show P` lists no job twice, and the order of messages and of listed jobs.
 - That `main` runs each command in turn, that `show` reads the node that it names, and the text of each line.
-- Those are compared with a separate plain model on random runs of five jobs and of hundreds, and with worked examples. P4 to P11 are also checked from the outside, in random runs with three jobs, and in every state that one job can reach with up to two releases, up to two failbacks, or one of each. Those searches stop at a job's first clear. Another goes on through clears at both spoolers, with one release or one failback.
+- Those are compared with a separate plain model on random runs of five jobs and of hundreds, and with worked examples. P4 to P12 are also checked from the outside, in random runs with three jobs, and in every state that one job can reach with up to two releases, up to two failbacks, or one of each. Those searches stop at a job's first clear. Another goes on through clears at both spoolers, with one release or one failback.
 - Parsing is tested on every ASCII character of a job name, and on every line of up to three arguments from a few good and bad words. Line numbers, line endings and exit codes have example tests.
 - test/lost_output.sh cuts the output off at several places, and checks that the exit code says so.
 - test/large.sh runs 200,000 jobs through the built program: printed by A, taken over by B, held and released, queued at a ticking standby, with a takeover and a failback for each, and with a `clear` after each. That's the only check on the speed of `clear` and `show`.

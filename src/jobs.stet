@@ -36,7 +36,7 @@ pub fn Jobs.state(self, job: Job) -> State? {
   if @finished.has(job) or @cleared.has(job) { :done } else { none }
 }
 
-pub spec fn Jobs.is_cleared(self, job: Job) -> Bool { @cleared.has(job) }
+pub fn Jobs.is_cleared(self, job: Job) -> Bool { @cleared.has(job) }
 pub spec fn Jobs.listed_count(self) -> Int { @unfinished.size + @finished.size }
 
 pub fn Jobs.set(edit self, job: Job, state: State) {

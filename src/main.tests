@@ -646,7 +646,7 @@ test "no late message or repeated submit lists a cleared job, or prints it again
     deliver 7:   done
     clear A:     cleared 1
     clear B:     cleared 1
-    submit A j:  done
+    submit A j:  refused
     release A j: refused
     deliver 1:   done | 8 B>A MOVED j
     deliver 2:   done
@@ -658,7 +658,7 @@ test "no late message or repeated submit lists a cleared job, or prints it again
     tick B:      standby
     tick B:      standby
     tick B:      active
-    submit B j:  done
+    submit B j:  refused
     deliver 1:   done | 10 B>A MOVED j
     show A:      primary
     show B:      active

@@ -50,6 +50,8 @@ fn Model.answer(edit self, words: [Str]) -> Text {
       "ok"
     }
     [_, name, ..] if @nodes[name].is_down => "down"
+    ["submit", name, job] if @nodes[name].role != "standby" and @nodes[name].dropped.has(job) =>
+      "refused"
     ["submit", name, job] => @submit(name, job)
     ["release", name, job] => {
       if @state(name, job) != "held" { return "refused" }

@@ -1,4 +1,4 @@
-// The step function of a spooler, A or B. The numbers R1 to R16 and P1 to P11 refer to SPEC.md.
+// The step function of a spooler, A or B. The numbers R1 to R16 and P1 to P12 refer to SPEC.md.
 part spooler_terms
 
 import ./jobs { Jobs, State }
@@ -165,6 +165,7 @@ fn Spooler.answer_for(self, job: Job) -> Answer {
 // R2
 fn Spooler.submit(edit self, job: Job) -> Outcome {
   if @role == :standby { return Outcome { answer: :role(:standby) } }
+  if @jobs.is_cleared(job) { return Outcome { answer: :refused } }
   sends = @start(job)
   Outcome { answer: @answer_for(job), sends }
 }

@@ -232,6 +232,7 @@ spec fn is_right_answer(answer: Answer, before: Spooler, event: Event, after: Sp
     :clear =>
       answer is :cleared(count) and count == before.jobs.listed_count() - after.jobs.listed_count()
     :submit(_) if before.role == :standby => answer == :role(:standby)
+    :submit(job) if before.jobs.is_cleared(job) => answer == :refused
     :release(job) if before.jobs.state(job) != :held => answer == :refused
     :submit(job) | :release(job) | :receive(_, :about(_, job)) => answer
       == if after.jobs.state(job) is some(state) { :state(state) } else { :unknown_job }
