@@ -241,6 +241,32 @@ pub proof fn held_job_on_paper_finishes(
   }
 }
 
+// P13. The four states are those before and after three deliveries, as `run` relates them.
+pub proof fn granted_job_on_paper_finishes(
+  start: Simulation,
+  heard: Simulation,
+  asked: Simulation,
+  end: Simulation,
+  job: Job,
+  beat: Int,
+  query: Int,
+) {
+  require start.b.is_up and start.b.role == :standby and start.b.jobs.state(job) == :granted
+  require start.printer.copies_of(job) >= 1
+  require is_beat(start, beat) and was_delivered(start, beat, heard)
+
+  // The BEAT has B ask the printer.
+  claim any envelope in sent_since(start, heard) { is_query(envelope, :b, job) }
+
+  // Delivering that QUERY, and then the reply, finishes the job and prints nothing.
+  claim if heard.network.get(query - 1) is some(envelope)
+      and is_query(envelope, :b, job)
+      and was_delivered(heard, query, asked)
+      and was_delivered(asked, asked.network.size, end) {
+    end.b.jobs.state(job) == :done and end.printer.copies_of(job) == start.printer.copies_of(job)
+  }
+}
+
 // P9, for the states before and after a delivery, as `run` relates them. B may have any role.
 pub proof fn copy_or_claim_is_answered(start: Simulation, end: Simulation, number: Int, job: Job) {
   require start.b.is_up and was_delivered(start, number, end)

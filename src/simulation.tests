@@ -190,6 +190,33 @@ fn Run.check_held_jobs_finish(self) -> Int {
   on_paper.size
 }
 
+// Runs the command, and delivers every message that it leads to.
+fn Simulation.run_without_loss(edit self, command: Command) {
+  var delivered = @network.size
+  _ = @run(command)
+  while delivered < @network.size {
+    delivered += 1
+    _ = @run(:deliver(delivered))
+  }
+}
+
+// Whatever was lost so far, no job that's on paper stays unfinished on either list once both
+// spoolers are healthy. A may need one tick to learn that a job has moved, and one to ask about it.
+fn Run.check_printed_jobs_finish(self) {
+  on_paper = @simulation.printer.copies_in_order()
+  var next = copy @simulation
+  for event in [Event.restart, :tick, :tick] {
+    for name in SpoolerName.all { next.run_without_loss(:event(name, event)) }
+  }
+
+  expect next.b.role != :active or @simulation.b.role == :active  // It took no takeover.
+  for (job, copies) in on_paper {
+    expect next.a.jobs.state(job) is none | :done
+    expect next.b.jobs.state(job) == :done
+    expect next.printer.copies_in_order().has((job, copies))
+  }
+}
+
 // Every command that can change something, given that these are the only jobs.
 fn Run.choices(self, jobs: [Job]) -> List<Command> {
   var choices = List.filled_by(@simulation.network.size, at => Command.deliver(at + 1))
@@ -240,6 +267,7 @@ fn check_every_state(max_releases: Int, max_failbacks: Int, max_cleared: Int = 0
     if b.role == :standby { most_failbacks = max(most_failbacks, b.failbacks) }
     most_cleared = max(most_cleared, run.cleared.size)
     held_on_paper += run.check_held_jobs_finish()
+    run.check_printed_jobs_finish()
     for command in run.choices(["j"]) {
       var next = copy run
       next.check(command)
@@ -292,5 +320,6 @@ test "P4 to P12 hold in a long random run with several jobs" (seed: u32) {
     }
 
     _ = run.check_held_jobs_finish()
+    run.check_printed_jobs_finish()
   }
 }

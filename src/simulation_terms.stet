@@ -97,6 +97,10 @@ spec fn is_fresh_accept(run: Simulation, number: Int) -> Bool {
     and any reply in run.replies { reply.number == number and reply.request > run.failback_mark }
 }
 
+spec fn is_beat(run: Simulation, number: Int) -> Bool {
+  run.network.get(number - 1) is some(envelope) and envelope.message is :beat
+}
+
 spec fn is_query(envelope: Envelope, from: Node, job: Job) -> Bool {
   envelope.from == from
     and envelope.to == :p
