@@ -18,6 +18,8 @@ None.
 12. `clear` never takes an unfinished job off a list (P10).
 13. Right after a running spooler is cleared, its list has no `done` job (P11).
 14. A submit is never answered `done` for a job that isn't on that spooler's list (P12).
+15. If a job that running standby B has `granted` is on paper, one BEAT, with its QUERY and the reply delivered, makes it `done` without another copy (P13).
+16. The answer to a QUERY that B sent on a BEAT never makes a job `held` (P14).
 
 ## Other rules
 - A message number may have leading zeros, so `deliver 007` delivers message 7. `deliver 0` is `missing`, and not `malformed`.

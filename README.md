@@ -1,6 +1,6 @@
 # Failover print job spooler
 
-Simulates a primary spooler A, a standby B and a printer P, on a network that can lose, reorder and repeat messages. B takes over when A goes quiet, and `failback B` hands printing back once A answers. B then finishes the jobs that it took on, as A's standby. A job whose outcome is unknown is queried or held for the operator, and never reprinted automatically. Each tick asks the printer about `held` and `moved` jobs too, and an UNSEEN that answers a QUERY from before a release doesn't undo that release. `clear A` or `clear B` takes the `done` jobs off that spooler's list. It still remembers them, so a late message doesn't print one again. SPEC.md has the events and the rules, and NOTES.md what was decided where it's silent.
+Simulates a primary spooler A, a standby B and a printer P, on a network that can lose, reorder and repeat messages. B takes over when A goes quiet, and `failback B` hands printing back once A answers. B then finishes the jobs that it took on, as A's standby. A job whose outcome is unknown is queried or held for the operator, and never reprinted automatically. Each tick asks the printer about `held` and `moved` jobs too, and an UNSEEN that answers a QUERY from before a release doesn't undo that release. On each BEAT, standby B asks the printer about its `granted` jobs, so it learns that one was printed even if A's DONE is lost. `clear A` or `clear B` takes the `done` jobs off that spooler's list. It still remembers them, so a late message doesn't print one again. SPEC.md has the events and the rules, and NOTES.md what was decided where it's silent.
 
 **Each new job needs a new name.** A name means one job for the whole run, at both spoolers, and `clear` frees neither the name nor its memory. Only a spooler that has cleared the name answers `refused` to a submit of it. One that still lists the job answers its state, even `done`. One that has never heard of the name accepts it, but as the same job, so it isn't printed again if the other spooler has printed it.
 

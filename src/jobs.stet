@@ -14,13 +14,14 @@ pub table State | is_pending: Bool {
 }
 
 // Jobs are never forgotten, so they're kept apart by what's left to do with them. That way a tick
-// only looks at the jobs that it sends a message about, and `show` and `clear` at those that are
-// still listed, however many others pile up.
+// or a BEAT only looks at the jobs that it sends a message about, and `show` and `clear` at those
+// that are still listed, however many others pile up.
 pub type Jobs {
   unfinished: Map<Job, State> = Map(),
   finished: Set<Job> = Set(),  // These are `done`, and still listed.
   cleared: Set<Job> = Set(),   // These are `done` too, and are kept so that none is printed again.
   pending: Set<Job> = Set(),
+  granted: Set<Job> = Set(),
 }
   claim every job, state in @unfinished { state != :done and not @finished.has(job) }
   claim every job in @cleared { not @unfinished.has(job) and not @finished.has(job) }
@@ -28,6 +29,8 @@ pub type Jobs {
   claim every job: Job {
     @pending.has(job) == (@unfinished.get(job) is some(state) and state.is_pending)
   }
+
+  claim every job: Job { @granted.has(job) == (@unfinished.get(job) == :granted) }
 
 pub fn Jobs.new() -> Jobs { Jobs {} }
 
@@ -53,6 +56,7 @@ pub fn Jobs.set(edit self, job: Job, state: State) {
   }
 
   if state.is_pending { @pending.add(job) } else { @pending.swap_remove(job) }
+  if state == :granted { @granted.add(job) } else { @granted.swap_remove(job) }
 }
 
 // Takes the `done` jobs off the list, and returns how many there were.
@@ -77,6 +81,12 @@ pub fn Jobs.pending_in_order(self) -> List<Job> {
   }
 
   @pending.keys().sorted()
+}
+
+pub fn Jobs.granted_in_order(self) -> List<Job> {
+  claim every job: Job { result.has(job) == (@state(job) == :granted) }
+
+  @granted.keys().sorted()
 }
 
 pub fn Jobs.unfinished_in_order(self) -> List<Job> {
@@ -129,6 +139,16 @@ test "a queued or granted job isn't pending, but is listed once among the unfini
   for (job, state) in [("a", State.granted), ("b", :sent), ("d", :done)] { jobs.set(job, state) }
   expect jobs.pending_in_order() == ["b"]
   expect jobs.unfinished_in_order() == ["a", "b", "c"]
+}
+
+test "a job is on the granted list once, and only while it's granted" {
+  var jobs = Jobs()
+  for job in ["c", "b", "a", "b"] { jobs.set(job, :granted) }
+  jobs.set("d", :queued)
+  expect jobs.granted_in_order() == ["a", "b", "c"]
+
+  jobs.set("b", each(:sent, :done))
+  expect jobs.granted_in_order() == ["a", "c"]
 }
 
 test "clearing takes just the done jobs off the list, and counts each once" {

@@ -19,6 +19,7 @@ pub type Model {
   printed: Map<Int, Text> = Map(),  // The job of each PRINT that has been delivered, by number.
   answered: Map<Int, Int> = Map(),  // What each ACCEPT or reply of P's answers, by number.
   failed_back_after: Int = 0,       // The last message before the latest failback.
+  sent_on_beat: Set<Int> = Set(),   // The numbers of the QUERYs that B sent on a BEAT.
 }
 
 pub fn Model.new() -> Model { Model {} }
@@ -152,7 +153,17 @@ fn Model.deliver(edit self, number: Int) -> Text {
 
   if @nodes[to].is_down { return "down" }
   if from == "A" { @nodes[to].silence = 0 }
-  if kind == "BEAT" { return "ok" }
+  if kind == "BEAT" {
+    for listed in @listed("B") {
+      if @nodes["B"].role == "standby" and @state("B", listed) == "granted" {
+        @send("B", "P", "QUERY", listed)
+        @sent_on_beat.add(@messages.size)
+      }
+    }
+
+    return "ok"
+  }
+
   if kind == "OFFER" {
     @send("A", "B", "ACCEPT", "")
     @answered[@messages.size] = number
@@ -191,7 +202,7 @@ fn Model.deliver(edit self, number: Int) -> Text {
     if to == "A" and state != "done" { @send("A", "B", "DONE", job) }
   } else if kind == "UNSEEN" and state == "sent" {
     is_old = @nodes[to].released_after.get(job) is some(last) and @answered[number] <= last
-    if not is_old { @set(to, job, "held") }
+    if not is_old and not @sent_on_beat.has(@answered[number]) { @set(to, job, "held") }
   }
 
   @state(to, job)

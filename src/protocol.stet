@@ -15,7 +15,8 @@ pub table Node | label: Str {
 }
 
 // What a message says about its job. A QUERY carries the number of times that its sender has
-// released the job, and UNSEEN hands that back, so that an old one can be told apart (R6).
+// released the job, and UNSEEN hands that back, so that an old one can be told apart (R6). A
+// QUERY that B sends on a BEAT carries none, so its UNSEEN is always old (R17).
 pub type Kind =
   | copy
   | stored
@@ -23,9 +24,9 @@ pub type Kind =
   | grant
   | moved
   | print
-  | query(releases: Int)
+  | query(releases: Int?)
   | done
-  | unseen(releases: Int)
+  | unseen(releases: Int?)
 
 pub table Kind.label(self) -> Str {
   :copy      => "COPY"

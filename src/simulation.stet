@@ -84,7 +84,7 @@ pub type Simulation {
   // and each UNSEEN has the count of the QUERY that it answers.
   claim every release in @releases { release.sent_before <= @network.size }
   claim every at, envelope in @network {
-    if envelope.message is :about(:query(count), job) {
+    if envelope.message is :about(:query(some(count)), job) {
       current = (if envelope.from == :a { @a } else { @b }).release_count(job)
       count <= current
         and (count < current) == is_before_release(@releases, envelope.from, job, at + 1)

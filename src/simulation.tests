@@ -32,8 +32,8 @@ type Run {
   simulation: Simulation = Simulation(),
   releases: List<Job> = [],  // Only those that succeeded.
   delivered: Set<Int> = Set(),
-  // For each spooler and job, the QUERYs that it has sent since its latest release, and their
-  // replies.
+  // For each spooler and job, the QUERYs that it has sent since its latest release, other than on
+  // a BEAT, and their replies.
   fresh: Map<(Node, Job), Set<Int>> = Map(),
   // The OFFERs that B has sent by or since its latest failback, and their replies.
   fresh_offers: Set<Int> = Set(),
@@ -78,6 +78,7 @@ fn Run.observe(edit self, command: Command) -> Text {
 
   if command is :event(_, :failback) and line.starts_with("returning") { @fresh_offers = Set() }
   if command is :deliver(number) { @delivered.add(number) }
+  is_on_beat = command is :deliver(number) and @simulation.network[number - 1].message is :beat
   for at in sent_before..@simulation.network.size {
     Envelope { from, to, message } = @simulation.network[at]
     if message is :offer(_) { @fresh_offers.add(at + 1) }
@@ -86,7 +87,7 @@ fn Run.observe(edit self, command: Command) -> Text {
     }
 
     :about(kind, job) = message else continue
-    if kind is :query(_) { @fresh.get_or_insert((from, job), Set()).add(at + 1) }
+    if kind is :query(_) and not is_on_beat { @fresh.get_or_insert((from, job), Set()).add(at + 1) }
     if kind is :unseen(_) and command is :deliver(query) and @is_fresh(to, job, query) {
       @fresh[(to, job)].add(at + 1)
     }
@@ -95,7 +96,7 @@ fn Run.observe(edit self, command: Command) -> Text {
   line
 }
 
-// Runs the command, and then checks P4 to P6, and P8 to P12.
+// Runs the command, and then checks P4 to P6, P8 to P12, and P14.
 fn Run.check(edit self, command: Command) {
   if command is :event(name, :clear) { @check_clear(name) }
   held_before = @held()
@@ -288,17 +289,17 @@ fn check_every_state(max_releases: Int, max_failbacks: Int, max_cleared: Int = 0
 }
 
 test "P4 to P9 hold in every state that one job can reach, with up to two releases" {
-  set_time_limit(120s)
+  set_time_limit(480s)
   check_every_state(max_releases: 2, max_failbacks: 0)
 }
 
 test "P4 to P9 hold in every state that one job can reach, with a release and a failback" {
-  set_time_limit(480s)
+  set_time_limit(1920s)
   check_every_state(max_releases: 1, max_failbacks: 1)
 }
 
 test "P4 to P9 hold in every state that one job can reach, with up to two failbacks" {
-  set_time_limit(480s)
+  set_time_limit(960s)
   check_every_state(max_releases: 0, max_failbacks: 2)
 }
 

@@ -1,4 +1,4 @@
-// The step function of a spooler, A or B. The numbers R1 to R16 and P1 to P12 refer to SPEC.md.
+// The step function of a spooler, A or B. The numbers R1 to R17 and P1 to P14 refer to SPEC.md.
 part spooler_terms
 
 import ./jobs { Jobs, State }
@@ -294,6 +294,11 @@ fn Spooler.take_over(edit self) -> List<Send> {
 fn Spooler.receive(edit self, from: Node, message: Message) -> Outcome {
   if from == :a { @silence = 0 }
   match message {
+    // R17. A sends its DONE just once, so B can't count on hearing how a granted job ended.
+    :beat if @role == :standby => Outcome {
+      answer: :ok,
+      sends: @jobs.granted_in_order().map(job => send(:p, :query(none), job)),
+    }
     :beat => Outcome { answer: :ok }
     :about(kind, job) => {
       sends = @react(kind, job)
@@ -335,7 +340,8 @@ fn Spooler.react(edit self, kind: Kind, job: Job) -> List<Send> {
       @jobs.set(job, :done)
       []
     }
-    // An UNSEEN with a lower count answers a QUERY from before the latest release.
+    // An UNSEEN with a lower count answers a QUERY from before the latest release, and one with
+    // none answers a QUERY that was sent on a BEAT.
     (_, :unseen(releases), :sent) if releases == @release_count(job) => {
       @jobs.set(job, :held)
       []

@@ -156,6 +156,20 @@ test "standby B asks about a job that it has taken on, and holds, releases and f
   expect b.step(from(:p, :done)) == silent(:done)
 }
 
+test "on a BEAT, only standby B asks about its granted jobs, and about no others" {
+  var b = Spooler { role: each(:standby, :active, :returning) }
+  for state in State.all { b.jobs.set(state.name, state) }
+  sends: List<Send> = if b.role == :standby { [send(:p, :query(none), "granted")] } else { [] }
+  expect b.step(:receive(:a, :beat)) == Outcome { answer: :ok, sends }
+}
+
+test "the UNSEEN for a BEAT's QUERY changes nothing, but a DONE finishes the job" {
+  state = each(State.granted, :sent, :held)
+  var b = Spooler { role: each(:standby, :active, :returning) }.holding(state)
+  expect b.step(from(:p, :unseen(none))) == silent(state)
+  expect b.step(from(:p, :done)) == silent(:done)
+}
+
 test "a takeover sends one message for each unfinished job, and leaves a held one held" {
   var b = Spooler.standby()
   b.tick_twice()

@@ -26,6 +26,7 @@ pub spec fn stands_behind(sender: Spooler, message: Message) -> Bool {
     :grant => sender.role == :standby and state == :granted
     :moved => is_own_job(sender, job) and state is not none
     :print => state == :sent
+    :query(none) => sender.role == :standby and state == :granted
     :query(releases) => awaits_printer(sender, job) and releases == sender.release_count(job)
     :done => state == :done
     :unseen(_) => false
@@ -91,6 +92,7 @@ pub spec fn must_send(node: Spooler, event: Event, kind: Kind, job: Job) -> Bool
       :moved => is_own_job(node, job)
         and (receives(node, event, :copy, job) or receives(node, event, :claim, job))
       :print => must_print(node, event, job)
+      :query(none) => node.role == :standby and event is :receive(_, :beat) and state == :granted
       :query(releases) =>
         takes_over(node, event) and state == :granted and releases == node.release_count(job)
       :done => is_a and receives(node, event, :done, job) and state is not none and state != :done
