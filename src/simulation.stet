@@ -18,6 +18,7 @@ pub type Simulation {
   network: List<Envelope> = [],
   releases: ProofOnly<List<Release>> = proof_only([]),  // Only those that succeeded.
   replies: ProofOnly<List<Reply>> = proof_only([]),     // The printer's, and A's ACCEPTs.
+  beats: ProofOnly<List<Beat>> = proof_only([]),        // One for each delivery of a BEAT.
   // How many messages had been sent before the latest successful failback.
   failback_mark: ProofOnly<Int> = proof_only(0),
 }
@@ -91,6 +92,14 @@ pub type Simulation {
     }
   }
 
+  // P14 holds because a QUERY has no count just when it was sent on a BEAT.
+  claim every beat in @beats { beat.sent_after <= @network.size }
+  claim every at, envelope in @network {
+    if envelope.message is :about(:query(count), _) {
+      (count is none) == is_sent_on_beat(@beats, at + 1)
+    }
+  }
+
   claim every reply in @replies {
     1 <= reply.request < reply.number <= @network.size
       and echoes(@network[reply.number - 1], @network[reply.request - 1])
@@ -122,7 +131,7 @@ pub type Missing {}
 
 pub fn Simulation.new() -> Simulation {
   claim result.releases.is_empty() and result.replies.is_empty() and result.network.is_empty()
-  claim result.failback_mark == 0
+  claim result.beats.is_empty() and result.failback_mark == 0
   claim result.a.is_up and result.b.is_up and result.b.role == :standby and result.b.silence == 0
   claim every job: Job {
     not knows(result.a, job) and not knows(result.b, job) and result.printer.copies_of(job) == 0
@@ -173,8 +182,15 @@ pub fn Simulation.run(edit self, command: Command) -> Text {
       else => []
     }
 
-  // P6, and its converse: a job becomes `held` exactly when it's `sent`, and its running spooler
-  // gets an UNSEEN that isn't old.
+  // The BEATs that P14 goes by are those that were delivered, each with what it prompted.
+  claim @beats
+    == old @beats + match command {
+      :deliver(number) => delivered_beat(old self, number, @network.size)
+      else => []
+    }
+
+  // P6, P14 and their converse: a job becomes `held` exactly when it's `sent`, and its running
+  // spooler gets an UNSEEN that isn't old.
   claim every name: SpoolerName, job: Job {
     before = spooler_of(old self, name)
     (before.jobs.state(job) != :held and spooler_of(self, name).jobs.state(job) == :held)
@@ -265,6 +281,19 @@ pub proof fn granted_job_on_paper_finishes(
       and was_delivered(asked, asked.network.size, end) {
     end.b.jobs.state(job) == :done and end.printer.copies_of(job) == start.printer.copies_of(job)
   }
+
+  prove start.network.get(beat - 1) == Envelope { from: :a, to: :b, message: :beat }
+  prove carries(sent_since(start, heard), :about(:query(none), job))
+
+  prove heard.b.is_up and heard.b.jobs.state(job) == :granted
+
+  if heard.network.get(query - 1) is some(envelope)
+      and is_query(envelope, :b, job)
+      and was_delivered(heard, query, asked) {
+    prove asked.printer.copies_of(job) == start.printer.copies_of(job)
+    prove asked.network.get(asked.network.size - 1)
+      == Envelope { from: :p, to: :b, message: :about(:done, job) }
+  }
 }
 
 // P9, for the states before and after a delivery, as `run` relates them. B may have any role.
@@ -323,6 +352,7 @@ fn Simulation.step(edit self, name: SpoolerName, event: Event, number: ProofOnly
     :b => post(edit @network, :b, @b.step(event))
   }
 
+  @beats = proof_only(@beats + delivered_beat(old self, number, @network.size))
   proof sending_prints_nothing(old @network, @network, @printer)
   line
 }

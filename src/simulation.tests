@@ -236,7 +236,8 @@ fn Run.choices(self, jobs: [Job]) -> List<Command> {
 // are interchangeable, except that each PRINT that's still on its way is one more copy, and that P6
 // and P8 tell fresh ones from old ones.
 fn Run.summary(self) -> Text {
-  Simulation { a, b, printer, network, releases: _, replies: _, failback_mark: _ } = @simulation
+  Simulation { a, b, printer, network, releases: _, replies: _, beats: _, failback_mark: _ } =
+    @simulation
   var messages = List<Text>()
   for at, envelope in network {
     if envelope.message is :about(:print, _) and not @delivered.has(at + 1) {

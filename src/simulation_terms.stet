@@ -7,6 +7,9 @@ spec data Release { node: Node, job: Job, sent_before: Int }
 // The printer or A sent the message with this number in reply to the one numbered `request`.
 spec data Reply { number: Int, request: Int }
 
+// How many messages had been sent before a delivery of a BEAT, and how many after it.
+spec data Beat { sent_before: Int, sent_after: Int }
+
 spec fn knows(node: Spooler, job: Job) -> Bool { node.jobs.state(job) is not none }
 
 spec fn is_beyond_copying(a: Spooler, job: Job) -> Bool {
@@ -71,15 +74,27 @@ spec fn is_before_release(releases: [Release], node: Node, job: Job, number: Int
   }
 }
 
+// The record of this message's delivery, if it's a BEAT.
+spec fn delivered_beat(run: Simulation, number: Int, sent_after: Int) -> [Beat] {
+  if is_beat(run, number) { [Beat { sent_before: run.network.size, sent_after }] } else { [] }
+}
+
+spec fn is_sent_on_beat(beats: [Beat], number: Int) -> Bool {
+  any beat in beats { beat.sent_before < number <= beat.sent_after }
+}
+
 // R6 in the spec's own terms, which don't mention the counts that messages carry: this message is
-// an UNSEEN that answers a QUERY which the node sent after all its releases of the job.
+// an UNSEEN that answers a QUERY which the node sent after all its releases of the job, and not on
+// a BEAT.
 spec fn is_fresh_unseen(run: Simulation, node: Node, job: Job, number: Int) -> Bool {
   run.network.get(number - 1) is some(envelope)
     and envelope.to == node
     and envelope.message is :about(:unseen(_), named)
     and named == job
     and any reply in run.replies {
-      reply.number == number and not is_before_release(run.releases, node, job, reply.request)
+      reply.number == number
+        and not is_before_release(run.releases, node, job, reply.request)
+        and not is_sent_on_beat(run.beats, reply.request)
     }
 }
 
