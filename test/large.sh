@@ -92,3 +92,29 @@ awk -v jobs=$jobs 'BEGIN {
 timeout 60 "$PROGRAM" < in > out
 expect_equal "$(grep -c '^cleared 0$' out)" $((2 * jobs))
 expect_equal "$(tail -n 1 out | tr ' ' '\n' | grep -c '=queued$')" $jobs
+
+# B grants every job, and A prints them all, but every DONE from A to B is lost. One BEAT finishes
+# them. Half are cleared, as many more are queued, and BEATs then cost nothing for any of those.
+# Each round sends one message for each job.
+awk -v jobs=$jobs '
+  function deliver(from, to) { for (at = from + 1; at <= to; at++) print "deliver " at }
+  BEGIN {
+    for (job = 0; job < jobs; job++) print "submit A job-" job
+    deliver(0, 6 * jobs)
+    beat = 7 * jobs + 1
+    print "clear A\ntick A\ndeliver " beat
+    deliver(beat, beat + 1.5 * jobs); print "clear B"; deliver(beat + 1.5 * jobs, beat + 2 * jobs)
+    for (job = 0; job < jobs; job++) print "submit A next-" job
+    deliver(beat + 2 * jobs, beat + 3 * jobs)
+    for (job = 0; job < jobs; job++) print "deliver " beat "\nsubmit A job-" job
+    print "show B\nshow P"
+  }' > in
+timeout 60 "$PROGRAM" < in > out
+grep '^ok | [0-9]* B>P QUERY ' out | tr '|' '\n' | awk '$3 == "QUERY" { print $4 }' > asked
+grep '^submit A job-' in | cut -d ' ' -f 3 | LC_ALL=C sort -u | cmp - asked
+expect_equal "$(grep -c "^cleared $((jobs / 2))\$" out)" 1
+expect_equal "$(grep -c '^ok$' out)" $jobs
+expect_equal "$(grep -c '^refused$' out)" $jobs
+expect_equal "$(tail -n 2 out | tr ' ' '\n' | grep -c '=done$')" $((jobs / 2))
+expect_equal "$(tail -n 2 out | tr ' ' '\n' | grep -c '=queued$')" $jobs
+expect_equal "$(tail -n 1 out | tr ' ' '\n' | grep -c '=1$')" $jobs
