@@ -334,8 +334,14 @@ pub proof fn clear_drops_just_done_jobs(start: Simulation, end: Simulation, name
   }
 }
 
-// `number` is that of the message received, or 0 for any other event.
-fn Simulation.step(edit self, name: SpoolerName, event: Event, number: ProofOnly<Int>) -> Text {
+// `number` is that of the message received, or 0 for any other event. This is inline so that a
+// delivery needn't copy its message.
+inline fn Simulation.step(
+  edit self,
+  name: SpoolerName,
+  event: Event,
+  number: ProofOnly<Int>,
+) -> Text {
   proved require if event is :receive(from, message) {
     @network.get(number - 1) == Envelope { from, to: node_of(name), message }
   } else {
