@@ -1,0 +1,127 @@
+// Printing a job at A, and B's takeover (R1 to R9, R11).
+import server/scenarios
+import ./helpers { expect_transcript }
+
+test "a job is printed once, though its messages are repeated" with scenarios {
+  expect_transcript("""
+    submit A j: copying | 1 A>B COPY j
+    deliver 1:  queued | 2 B>A STORED j
+    deliver 2:  claiming | 3 A>B CLAIM j
+    deliver 3:  granted | 4 B>A GRANT j
+    deliver 4:  sent | 5 A>P PRINT j
+    deliver 5:  ok | 6 P>A DONE j
+    deliver 6:  done | 7 A>B DONE j
+    deliver 7:  done
+    deliver 4:  done
+    deliver 5:  ok | 8 P>A DONE j
+    deliver 8:  done
+    show P:     printer j=1
+    """)
+}
+
+test "a standby that was never active replies MOVED about a done job" with scenarios {
+  expect_transcript("""
+    submit A j: copying | 1 A>B COPY j
+    deliver 1:  queued | 2 B>A STORED j
+    deliver 2:  claiming | 3 A>B CLAIM j
+    deliver 3:  granted | 4 B>A GRANT j
+    deliver 4:  sent | 5 A>P PRINT j
+    deliver 5:  ok | 6 P>A DONE j
+    deliver 6:  done | 7 A>B DONE j
+    deliver 7:  done
+    deliver 1:  done | 8 B>A MOVED j
+    deliver 3:  done | 9 B>A MOVED j
+    deliver 8:  done
+    tick B:     standby
+    show A:     primary j=done
+    show P:     printer j=1
+    """)
+}
+
+test "a crashed A keeps its jobs, and retries them in order" with scenarios {
+  expect_transcript("""
+    submit A b:  copying | 1 A>B COPY b
+    submit A a:  copying | 2 A>B COPY a
+    submit A b:  copying
+    crash A:     ok
+    submit A c:  down
+    show A:      down a=copying b=copying
+    restart A:   ok
+    tick A:      primary | 3 A>B BEAT | 4 A>B COPY a | 5 A>B COPY b
+    release A c: refused
+    """)
+}
+
+test "a beat delays the takeover" with scenarios {
+  expect_transcript("""
+    tick B:     standby
+    tick B:     standby
+    tick A:     primary | 1 A>B BEAT
+    deliver 1:  ok
+    tick B:     standby
+    tick B:     standby
+    submit B j: standby
+    tick B:     active
+    submit A j: copying | 2 A>B COPY j
+    deliver 2:  sent | 3 B>P PRINT j | 4 B>A MOVED j
+    submit B j: sent
+    """)
+}
+
+test "B takes over a queued job, and A learns that it has moved" with scenarios {
+  expect_transcript("""
+    submit A j: copying | 1 A>B COPY j
+    deliver 1:  queued | 2 B>A STORED j
+    tick B:     standby
+    tick B:     standby
+    tick B:     active | 3 B>P PRINT j
+    deliver 2:  claiming | 4 A>B CLAIM j
+    deliver 4:  sent | 5 B>A MOVED j
+    deliver 5:  moved
+    deliver 3:  ok | 6 P>B DONE j
+    deliver 6:  done
+    show A:     primary j=moved
+    show P:     printer j=1
+    """)
+}
+
+test "B finds that a granted job was printed" with scenarios {
+  expect_transcript("""
+    submit A j: copying | 1 A>B COPY j
+    deliver 1:  queued | 2 B>A STORED j
+    deliver 2:  claiming | 3 A>B CLAIM j
+    deliver 3:  granted | 4 B>A GRANT j
+    deliver 4:  sent | 5 A>P PRINT j
+    deliver 5:  ok | 6 P>A DONE j
+    crash A:    ok
+    tick B:     standby
+    tick B:     standby
+    tick B:     active | 7 B>P QUERY j
+    deliver 7:  ok | 8 P>B DONE j
+    deliver 8:  done
+    restart A:  ok
+    tick A:     primary | 9 A>B BEAT | 10 A>P QUERY j
+    show P:     printer j=1
+    """)
+}
+
+test "A asks about a moved job until it's printed, and never holds it" with scenarios {
+  expect_transcript("""
+    tick B:      standby
+    tick B:      standby
+    tick B:      active
+    submit A j:  copying | 1 A>B COPY j
+    deliver 1:   sent | 2 B>P PRINT j | 3 B>A MOVED j
+    deliver 3:   moved
+    tick A:      primary | 4 A>B BEAT | 5 A>P QUERY j
+    deliver 5:   ok | 6 P>A UNSEEN j
+    deliver 6:   moved
+    release A j: refused
+    deliver 2:   ok | 7 P>B DONE j
+    deliver 5:   ok | 8 P>A DONE j
+    deliver 8:   done | 9 A>B DONE j
+    deliver 9:   done
+    tick A:      primary | 10 A>B BEAT
+    show P:      printer j=1
+    """)
+}
