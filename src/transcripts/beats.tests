@@ -1,15 +1,10 @@
 // The QUERYs that standby B sends on a BEAT (R17).
 import server/scenarios
-import ./helpers { expect_transcript }
+import ./helpers { expect_after, expect_transcript, j_sent_by_a, takeover }
 
 test "after a BEAT, B finds that a granted job was printed, though A's DONE was lost"
     with scenarios {
-  expect_transcript("""
-    submit A j: copying | 1 A>B COPY j
-    deliver 1:  queued | 2 B>A STORED j
-    deliver 2:  claiming | 3 A>B CLAIM j
-    deliver 3:  granted | 4 B>A GRANT j
-    deliver 4:  sent | 5 A>P PRINT j
+  expect_after(j_sent_by_a, """
     deliver 5:  ok | 6 P>A DONE j
     deliver 6:  done | 7 A>B DONE j
     clear A:    cleared 1
@@ -52,12 +47,7 @@ test "each BEAT has running B ask about just its granted jobs, in order" with sc
 }
 
 test "the UNSEEN for a BEAT's QUERY is still old after a takeover" with scenarios {
-  expect_transcript("""
-    submit A j:  copying | 1 A>B COPY j
-    deliver 1:   queued | 2 B>A STORED j
-    deliver 2:   claiming | 3 A>B CLAIM j
-    deliver 3:   granted | 4 B>A GRANT j
-    deliver 4:   sent | 5 A>P PRINT j
+  expect_after(j_sent_by_a, """
     tick A:      primary | 6 A>B BEAT | 7 A>P QUERY j
     deliver 6:   ok | 8 B>P QUERY j
     deliver 8:   ok | 9 P>B UNSEEN j
@@ -79,10 +69,7 @@ test "the UNSEEN for a BEAT's QUERY is still old after a takeover" with scenario
 }
 
 test "a BEAT doesn't have B ask about the jobs that it has taken on" with scenarios {
-  expect_transcript("""
-    tick B:     standby
-    tick B:     standby
-    tick B:     active
+  expect_after(takeover, """
     submit B a: sent | 1 B>P PRINT a
     failback B: returning | 2 B>A OFFER
     deliver 2:  primary | 3 A>B ACCEPT

@@ -1,32 +1,21 @@
 // Clearing `done` jobs off a list, and what becomes of their names (R2, R16).
 import server/scenarios
-import ./helpers { expect_transcript }
+import ./helpers { expect_after, expect_transcript, j_done_at_both, takeover }
 
 test "a clear drops the done jobs of one spooler, and counts them once" with scenarios {
-  expect_transcript("""
-    submit A j: copying | 1 A>B COPY j
-    deliver 1:  queued | 2 B>A STORED j
-    deliver 2:  claiming | 3 A>B CLAIM j
-    deliver 3:  granted | 4 B>A GRANT j
-    deliver 4:  sent | 5 A>P PRINT j
-    deliver 5:  ok | 6 P>A DONE j
-    deliver 6:  done | 7 A>B DONE j
-    deliver 7:  done
-    clear A:    cleared 1
-    show A:     primary
-    show B:     standby j=done
-    clear A:    cleared 0
-    clear B:    cleared 1
-    show B:     standby
-    show P:     printer j=1
+  expect_after(j_done_at_both, """
+    clear A: cleared 1
+    show A:  primary
+    show B:  standby j=done
+    clear A: cleared 0
+    clear B: cleared 1
+    show B:  standby
+    show P:  printer j=1
     """)
 }
 
 test "a job that's done after a clear is listed until the next" with scenarios {
-  expect_transcript("""
-    tick B:      standby
-    tick B:      standby
-    tick B:      active
+  expect_after(takeover, """
     submit B a:  sent | 1 B>P PRINT a
     submit B b:  sent | 2 B>P PRINT b
     submit B c:  sent | 3 B>P PRINT c
@@ -52,10 +41,7 @@ test "a job that's done after a clear is listed until the next" with scenarios {
 }
 
 test "a crashed spooler isn't cleared, and a crash brings no job back" with scenarios {
-  expect_transcript("""
-    tick B:     standby
-    tick B:     standby
-    tick B:     active
+  expect_after(takeover, """
     submit B j: sent | 1 B>P PRINT j
     deliver 1:  ok | 2 P>B DONE j
     deliver 2:  done
@@ -91,10 +77,7 @@ test "a clear leaves unfinished jobs and the count of silence alone" with scenar
 }
 
 test "a moved job is only cleared once it's done" with scenarios {
-  expect_transcript("""
-    tick B:     standby
-    tick B:     standby
-    tick B:     active
+  expect_after(takeover, """
     submit A j: copying | 1 A>B COPY j
     deliver 1:  sent | 2 B>P PRINT j | 3 B>A MOVED j
     deliver 3:  moved
@@ -114,10 +97,7 @@ test "a moved job is only cleared once it's done" with scenarios {
 }
 
 test "returning B can be cleared, and no change of role brings a job back" with scenarios {
-  expect_transcript("""
-    tick B:     standby
-    tick B:     standby
-    tick B:     active
+  expect_after(takeover, """
     submit B j: sent | 1 B>P PRINT j
     submit B k: sent | 2 B>P PRINT k
     deliver 1:  ok | 3 P>B DONE j
@@ -136,15 +116,7 @@ test "returning B can be cleared, and no change of role brings a job back" with 
 }
 
 test "no late message or repeated submit lists a cleared job, or prints it again" with scenarios {
-  expect_transcript("""
-    submit A j:  copying | 1 A>B COPY j
-    deliver 1:   queued | 2 B>A STORED j
-    deliver 2:   claiming | 3 A>B CLAIM j
-    deliver 3:   granted | 4 B>A GRANT j
-    deliver 4:   sent | 5 A>P PRINT j
-    deliver 5:   ok | 6 P>A DONE j
-    deliver 6:   done | 7 A>B DONE j
-    deliver 7:   done
+  expect_after(j_done_at_both, """
     clear A:     cleared 1
     clear B:     cleared 1
     submit A j:  refused
@@ -170,10 +142,7 @@ test "no late message or repeated submit lists a cleared job, or prints it again
 }
 
 test "A isn't allowed to print a job that B has printed and cleared" with scenarios {
-  expect_transcript("""
-    tick B:     standby
-    tick B:     standby
-    tick B:     active
+  expect_after(takeover, """
     submit B j: sent | 1 B>P PRINT j
     deliver 1:  ok | 2 P>B DONE j
     deliver 2:  done
@@ -210,15 +179,7 @@ test "a new job with a cleared name is refused, and one with a new name starts" 
 }
 
 test "only a running spooler that has cleared a name refuses it" with scenarios {
-  expect_transcript("""
-    submit A j: copying | 1 A>B COPY j
-    deliver 1:  queued | 2 B>A STORED j
-    deliver 2:  claiming | 3 A>B CLAIM j
-    deliver 3:  granted | 4 B>A GRANT j
-    deliver 4:  sent | 5 A>P PRINT j
-    deliver 5:  ok | 6 P>A DONE j
-    deliver 6:  done | 7 A>B DONE j
-    deliver 7:  done
+  expect_after(j_done_at_both, """
     clear B:    cleared 1
     submit A j: done
     submit B j: standby
@@ -234,10 +195,7 @@ test "only a running spooler that has cleared a name refuses it" with scenarios 
 }
 
 test "active and returning B refuse a cleared name, but still answer A's COPY" with scenarios {
-  expect_transcript("""
-    tick B:     standby
-    tick B:     standby
-    tick B:     active
+  expect_after(takeover, """
     submit B j: sent | 1 B>P PRINT j
     deliver 1:  ok | 2 P>B DONE j
     deliver 2:  done

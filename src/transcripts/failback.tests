@@ -1,12 +1,9 @@
 // Handing printing back to A after a takeover (R13 to R15).
 import server/scenarios
-import ./helpers { expect_transcript }
+import ./helpers { expect_after, expect_transcript, j_granted, takeover }
 
 test "after a failback A prints new jobs, and B can take over again" with scenarios {
-  expect_transcript("""
-    tick B:     standby
-    tick B:     standby
-    tick B:     active
+  expect_after(takeover, """
     failback B: returning | 1 B>A OFFER
     show B:     returning
     deliver 1:  primary | 2 A>B ACCEPT
@@ -57,10 +54,7 @@ test "only active B fails back, and it gives up if A stays silent" with scenario
 }
 
 test "an ACCEPT is old by when its OFFER was sent, and stays old after a crash" with scenarios {
-  expect_transcript("""
-    tick B:     standby
-    tick B:     standby
-    tick B:     active
+  expect_after(takeover, """
     failback B: returning | 1 B>A OFFER
     deliver 1:  primary | 2 A>B ACCEPT
     deliver 2:  standby
@@ -88,10 +82,7 @@ test "an ACCEPT is old by when its OFFER was sent, and stays old after a crash" 
 }
 
 test "as a standby again, B holds, releases and finishes its own jobs" with scenarios {
-  expect_transcript("""
-    tick B:      standby
-    tick B:      standby
-    tick B:      active
+  expect_after(takeover, """
     submit B b:  sent | 1 B>P PRINT b
     submit B a:  sent | 2 B>P PRINT a
     failback B:  returning | 3 B>A OFFER
@@ -146,10 +137,7 @@ test "returning B takes on new jobs, and A learns how its moved jobs ended" with
 }
 
 test "a second takeover sends one message for each unfinished job, in order" with scenarios {
-  expect_transcript("""
-    tick B:     standby
-    tick B:     standby
-    tick B:     active
+  expect_after(takeover, """
     submit B b: sent | 1 B>P PRINT b
     submit B d: sent | 2 B>P PRINT d
     tick B:     active | 3 B>P QUERY b | 4 B>P QUERY d
@@ -172,11 +160,7 @@ test "a second takeover sends one message for each unfinished job, in order" wit
 }
 
 test "a GRANT from before a takeover and a failback still makes just one copy" with scenarios {
-  expect_transcript("""
-    submit A j:  copying | 1 A>B COPY j
-    deliver 1:   queued | 2 B>A STORED j
-    deliver 2:   claiming | 3 A>B CLAIM j
-    deliver 3:   granted | 4 B>A GRANT j
+  expect_after(j_granted, """
     tick B:      standby
     tick B:      standby
     tick B:      active | 5 B>P QUERY j

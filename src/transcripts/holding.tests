@@ -1,13 +1,9 @@
 // Holding a job that the printer hasn't seen, and releasing it (R6, R7, R10).
 import server/scenarios
-import ./helpers { expect_transcript }
+import ./helpers { expect_after, j_granted, j_sent_by_a, takeover }
 
 test "B holds a granted job that the printer hasn't seen, until it's released" with scenarios {
-  expect_transcript("""
-    submit A j:  copying | 1 A>B COPY j
-    deliver 1:   queued | 2 B>A STORED j
-    deliver 2:   claiming | 3 A>B CLAIM j
-    deliver 3:   granted | 4 B>A GRANT j
+  expect_after(j_granted, """
     crash A:     ok
     tick B:      standby
     tick B:      standby
@@ -25,12 +21,7 @@ test "B holds a granted job that the printer hasn't seen, until it's released" w
 }
 
 test "B's tick finds that a held job was printed late" with scenarios {
-  expect_transcript("""
-    submit A j:  copying | 1 A>B COPY j
-    deliver 1:   queued | 2 B>A STORED j
-    deliver 2:   claiming | 3 A>B CLAIM j
-    deliver 3:   granted | 4 B>A GRANT j
-    deliver 4:   sent | 5 A>P PRINT j
+  expect_after(j_sent_by_a, """
     crash A:     ok
     tick B:      standby
     tick B:      standby
@@ -49,12 +40,7 @@ test "B's tick finds that a held job was printed late" with scenarios {
 }
 
 test "A's tick asks about a held job, in order with its other jobs" with scenarios {
-  expect_transcript("""
-    submit A j: copying | 1 A>B COPY j
-    deliver 1:  queued | 2 B>A STORED j
-    deliver 2:  claiming | 3 A>B CLAIM j
-    deliver 3:  granted | 4 B>A GRANT j
-    deliver 4:  sent | 5 A>P PRINT j
+  expect_after(j_sent_by_a, """
     tick A:     primary | 6 A>B BEAT | 7 A>P QUERY j
     deliver 7:  ok | 8 P>A UNSEEN j
     deliver 8:  held
@@ -71,10 +57,7 @@ test "A's tick asks about a held job, in order with its other jobs" with scenari
 }
 
 test "an UNSEEN that's delivered again doesn't undo a release" with scenarios {
-  expect_transcript("""
-    tick B:      standby
-    tick B:      standby
-    tick B:      active
+  expect_after(takeover, """
     submit B j:  sent | 1 B>P PRINT j
     tick B:      active | 2 B>P QUERY j
     deliver 2:   ok | 3 P>B UNSEEN j
@@ -89,10 +72,7 @@ test "an UNSEEN that's delivered again doesn't undo a release" with scenarios {
 }
 
 test "an UNSEEN is old by when its QUERY was sent, and stays old after a crash" with scenarios {
-  expect_transcript("""
-    tick B:      standby
-    tick B:      standby
-    tick B:      active
+  expect_after(takeover, """
     submit B j:  sent | 1 B>P PRINT j
     tick B:      active | 2 B>P QUERY j
     deliver 2:   ok | 3 P>B UNSEEN j
@@ -119,10 +99,7 @@ test "an UNSEEN is old by when its QUERY was sent, and stays old after a crash" 
 }
 
 test "a release of another job, or at a crashed node, makes no UNSEEN old" with scenarios {
-  expect_transcript("""
-    tick B:      standby
-    tick B:      standby
-    tick B:      active
+  expect_after(takeover, """
     submit B b:  sent | 1 B>P PRINT b
     submit B a:  sent | 2 B>P PRINT a
     tick B:      active | 3 B>P QUERY a | 4 B>P QUERY b
@@ -141,12 +118,7 @@ test "a release of another job, or at a crashed node, makes no UNSEEN old" with 
 }
 
 test "a release at A makes none of B's UNSEENs old" with scenarios {
-  expect_transcript("""
-    submit A j:  copying | 1 A>B COPY j
-    deliver 1:   queued | 2 B>A STORED j
-    deliver 2:   claiming | 3 A>B CLAIM j
-    deliver 3:   granted | 4 B>A GRANT j
-    deliver 4:   sent | 5 A>P PRINT j
+  expect_after(j_sent_by_a, """
     tick A:      primary | 6 A>B BEAT | 7 A>P QUERY j
     tick B:      standby
     tick B:      standby

@@ -1,40 +1,24 @@
 // Printing a job at A, and B's takeover (R1 to R9, R11).
 import server/scenarios
-import ./helpers { expect_transcript }
+import ./helpers { expect_after, expect_transcript, j_done_at_both, j_sent_by_a, takeover }
 
 test "a job is printed once, though its messages are repeated" with scenarios {
-  expect_transcript("""
-    submit A j: copying | 1 A>B COPY j
-    deliver 1:  queued | 2 B>A STORED j
-    deliver 2:  claiming | 3 A>B CLAIM j
-    deliver 3:  granted | 4 B>A GRANT j
-    deliver 4:  sent | 5 A>P PRINT j
-    deliver 5:  ok | 6 P>A DONE j
-    deliver 6:  done | 7 A>B DONE j
-    deliver 7:  done
-    deliver 4:  done
-    deliver 5:  ok | 8 P>A DONE j
-    deliver 8:  done
-    show P:     printer j=1
+  expect_after(j_done_at_both, """
+    deliver 4: done
+    deliver 5: ok | 8 P>A DONE j
+    deliver 8: done
+    show P:    printer j=1
     """)
 }
 
 test "a standby that was never active replies MOVED about a done job" with scenarios {
-  expect_transcript("""
-    submit A j: copying | 1 A>B COPY j
-    deliver 1:  queued | 2 B>A STORED j
-    deliver 2:  claiming | 3 A>B CLAIM j
-    deliver 3:  granted | 4 B>A GRANT j
-    deliver 4:  sent | 5 A>P PRINT j
-    deliver 5:  ok | 6 P>A DONE j
-    deliver 6:  done | 7 A>B DONE j
-    deliver 7:  done
-    deliver 1:  done | 8 B>A MOVED j
-    deliver 3:  done | 9 B>A MOVED j
-    deliver 8:  done
-    tick B:     standby
-    show A:     primary j=done
-    show P:     printer j=1
+  expect_after(j_done_at_both, """
+    deliver 1: done | 8 B>A MOVED j
+    deliver 3: done | 9 B>A MOVED j
+    deliver 8: done
+    tick B:    standby
+    show A:    primary j=done
+    show P:    printer j=1
     """)
 }
 
@@ -86,30 +70,22 @@ test "B takes over a queued job, and A learns that it has moved" with scenarios 
 }
 
 test "B finds that a granted job was printed" with scenarios {
-  expect_transcript("""
-    submit A j: copying | 1 A>B COPY j
-    deliver 1:  queued | 2 B>A STORED j
-    deliver 2:  claiming | 3 A>B CLAIM j
-    deliver 3:  granted | 4 B>A GRANT j
-    deliver 4:  sent | 5 A>P PRINT j
-    deliver 5:  ok | 6 P>A DONE j
-    crash A:    ok
-    tick B:     standby
-    tick B:     standby
-    tick B:     active | 7 B>P QUERY j
-    deliver 7:  ok | 8 P>B DONE j
-    deliver 8:  done
-    restart A:  ok
-    tick A:     primary | 9 A>B BEAT | 10 A>P QUERY j
-    show P:     printer j=1
+  expect_after(j_sent_by_a, """
+    deliver 5: ok | 6 P>A DONE j
+    crash A:   ok
+    tick B:    standby
+    tick B:    standby
+    tick B:    active | 7 B>P QUERY j
+    deliver 7: ok | 8 P>B DONE j
+    deliver 8: done
+    restart A: ok
+    tick A:    primary | 9 A>B BEAT | 10 A>P QUERY j
+    show P:    printer j=1
     """)
 }
 
 test "A asks about a moved job until it's printed, and never holds it" with scenarios {
-  expect_transcript("""
-    tick B:      standby
-    tick B:      standby
-    tick B:      active
+  expect_after(takeover, """
     submit A j:  copying | 1 A>B COPY j
     deliver 1:   sent | 2 B>P PRINT j | 3 B>A MOVED j
     deliver 3:   moved
