@@ -72,6 +72,26 @@ test "a message number may have leading zeros, and number 0 is missing" with sce
     stdout: "primary | 1 A>B BEAT\nok\n",
     stderr: "line 3: missing\n",
   })
+
+  expect_run("tick A\ndeliver 001\ndeliver 000000001\ndeliver 0\nshow A\n", CommandResult {
+    exit_code: 1,
+    stdout: "primary | 1 A>B BEAT\nok\nok\n",
+    stderr: "line 4: missing\n",
+  })
+}
+
+test "names are listed in byte order, and one over 32 characters is malformed" with scenarios {
+  longest = "z".repeat(32)
+  var input = "", stdout = ""
+  for at, job in [longest, "a0", "9", "a-", "10", "-", "a"] {
+    input.add("submit A {job}\n")
+    stdout.add("copying | {at + 1} A>B COPY {job}\n")
+  }
+
+  input.add("show A\nsubmit A {longest}z\nshow A\n")
+  stdout.add("primary -=copying 10=copying 9=copying a=copying a-=copying a0=copying")
+  stdout.add(" {longest}=copying\n")
+  expect_run(input, CommandResult { exit_code: 2, stdout, stderr: "line 9: malformed\n" })
 }
 
 test "a byte-order mark is only ignored at the start of the input" with scenarios {

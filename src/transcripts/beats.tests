@@ -87,3 +87,19 @@ test "a BEAT doesn't have B ask about the jobs that it has taken on" with scenar
     show B:     standby a=held b=granted
     """)
 }
+
+test "the printer's replies to a BEAT's QUERY don't put off a takeover" with scenarios {
+  expect_after(j_sent_by_a, """
+    tick A:     primary | 6 A>B BEAT | 7 A>P QUERY j
+    deliver 6:  ok | 8 B>P QUERY j
+    tick B:     standby
+    deliver 8:  ok | 9 P>B UNSEEN j
+    deliver 9:  granted
+    tick B:     standby
+    deliver 5:  ok | 10 P>A DONE j
+    deliver 8:  ok | 11 P>B DONE j
+    deliver 11: done
+    tick B:     active
+    show B:     active j=done
+    """)
+}

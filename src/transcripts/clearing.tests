@@ -1,6 +1,6 @@
 // Clearing `done` jobs off a list, and what becomes of their names (R2, R16).
 import server/scenarios
-import ./helpers { expect_after, expect_transcript, j_done_at_both, takeover }
+import ./helpers { expect_after, expect_transcript, j_done_at_both, j_sent_by_a, takeover }
 
 test "a clear drops the done jobs of one spooler, and counts them once" with scenarios {
   expect_after(j_done_at_both, """
@@ -208,5 +208,25 @@ test "active and returning B refuse a cleared name, but still answer A's COPY" w
     submit B j: refused
     show B:     returning
     show P:     printer j=1
+    """)
+}
+
+test "a release's extra copy can come out after the job is done and cleared" with scenarios {
+  expect_after(j_sent_by_a, """
+    tick A:      primary | 6 A>B BEAT | 7 A>P QUERY j
+    deliver 7:   ok | 8 P>A UNSEEN j
+    deliver 8:   held
+    release A j: sent | 9 A>P PRINT j
+    deliver 9:   ok | 10 P>A DONE j
+    deliver 10:  done | 11 A>B DONE j
+    deliver 11:  done
+    clear A:     cleared 1
+    clear B:     cleared 1
+    show P:      printer j=1
+    deliver 5:   ok | 12 P>A DONE j
+    deliver 12:  done
+    show A:      primary
+    show B:      standby
+    show P:      printer j=2
     """)
 }

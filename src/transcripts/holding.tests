@@ -136,3 +136,25 @@ test "a release at A makes none of B's UNSEENs old" with scenarios {
     show P:      printer j=1
     """)
 }
+
+test "both spoolers can hold a job, and each release makes a copy" with scenarios {
+  expect_after(j_sent_by_a, """
+    tick A:      primary | 6 A>B BEAT | 7 A>P QUERY j
+    deliver 7:   ok | 8 P>A UNSEEN j
+    deliver 8:   held
+    tick B:      standby
+    tick B:      standby
+    tick B:      active | 9 B>P QUERY j
+    deliver 9:   ok | 10 P>B UNSEEN j
+    deliver 10:  held
+    release A j: sent | 11 A>P PRINT j
+    deliver 11:  ok | 12 P>A DONE j
+    deliver 12:  done | 13 A>B DONE j
+    show B:      active j=held
+    release B j: sent | 14 B>P PRINT j
+    deliver 14:  ok | 15 P>B DONE j
+    deliver 5:   ok | 16 P>A DONE j
+    deliver 14:  ok | 17 P>B DONE j
+    show P:      printer j=3
+    """)
+}

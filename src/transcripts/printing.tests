@@ -101,3 +101,63 @@ test "A asks about a moved job until it's printed, and never holds it" with scen
     show P:      printer j=1
     """)
 }
+
+test "A prints no new job while B is down" with scenarios {
+  expect_transcript("""
+    crash B:     ok
+    submit A j:  copying | 1 A>B COPY j
+    deliver 1:   down
+    tick A:      primary | 2 A>B BEAT | 3 A>B COPY j
+    tick B:      down
+    release A j: refused
+    show A:      primary j=copying
+    restart B:   ok
+    deliver 1:   queued | 4 B>A STORED j
+    deliver 4:   claiming | 5 A>B CLAIM j
+    deliver 5:   granted | 6 B>A GRANT j
+    deliver 3:   granted | 7 B>A STORED j
+    deliver 7:   claiming
+    deliver 5:   granted | 8 B>A GRANT j
+    deliver 8:   sent | 9 A>P PRINT j
+    deliver 6:   sent
+    """)
+}
+
+test "a moved job whose PRINT was lost waits for a crashed B" with scenarios {
+  expect_after(takeover, """
+    submit A j:  copying | 1 A>B COPY j
+    deliver 1:   sent | 2 B>P PRINT j | 3 B>A MOVED j
+    deliver 3:   moved
+    crash B:     ok
+    tick A:      primary | 4 A>B BEAT | 5 A>P QUERY j
+    deliver 5:   ok | 6 P>A UNSEEN j
+    deliver 6:   moved
+    release A j: refused
+    show B:      down j=sent
+    restart B:   ok
+    tick B:      active | 7 B>P QUERY j
+    deliver 7:   ok | 8 P>B UNSEEN j
+    deliver 8:   held
+    release B j: sent | 9 B>P PRINT j
+    deliver 9:   ok | 10 P>B DONE j
+    show P:      printer j=1
+    """)
+}
+
+test "a repeated message from A, or a restart of B, puts off the takeover" with scenarios {
+  expect_transcript("""
+    submit A j: copying | 1 A>B COPY j
+    deliver 1:  queued | 2 B>A STORED j
+    crash A:    ok
+    tick B:     standby
+    tick B:     standby
+    deliver 1:  queued | 3 B>A STORED j
+    tick B:     standby
+    tick B:     standby
+    restart B:  ok
+    tick B:     standby
+    tick B:     standby
+    show B:     standby j=queued
+    tick B:     active | 4 B>P PRINT j
+    """)
+}
