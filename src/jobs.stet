@@ -18,13 +18,13 @@ pub table State | is_pending: Bool {
 // that are still listed, however many others pile up.
 pub type Jobs {
   unfinished: Map<Job, State> = Map(),
-  finished: Set<Job> = Set(),  // These are `done`, and still listed.
-  cleared: Set<Job> = Set(),   // These are `done` too, and are kept so that none is printed again.
+  listed_done: Set<Job> = Set(),
+  cleared: Set<Job> = Set(),  // These are `done` too, and are kept so that none is printed again.
   pending: Set<Job> = Set(),
   granted: Set<Job> = Set(),
 }
-  claim every job, state in @unfinished { state != :done and not @finished.has(job) }
-  claim every job in @cleared { not @unfinished.has(job) and not @finished.has(job) }
+  claim every job, state in @unfinished { state != :done and not @listed_done.has(job) }
+  claim every job in @cleared { not @unfinished.has(job) and not @listed_done.has(job) }
 
   claim every job: Job {
     @pending.has(job) == (@unfinished.get(job) is some(state) and state.is_pending)
@@ -36,11 +36,11 @@ pub fn Jobs.new() -> Jobs { Jobs {} }
 
 pub fn Jobs.state(self, job: Job) -> State? {
   if @unfinished.get(job) is some(state) { return state }
-  if @finished.has(job) or @cleared.has(job) { :done } else { none }
+  if @listed_done.has(job) or @cleared.has(job) { :done } else { none }
 }
 
 pub fn Jobs.is_cleared(self, job: Job) -> Bool { @cleared.has(job) }
-pub spec fn Jobs.listed_count(self) -> Int { @unfinished.size + @finished.size }
+pub spec fn Jobs.listed_count(self) -> Int { @unfinished.size + @listed_done.size }
 
 pub fn Jobs.set(edit self, job: Job, state: State) {
   proved require @state(job) != :done
@@ -50,7 +50,7 @@ pub fn Jobs.set(edit self, job: Job, state: State) {
 
   if state == :done {
     @unfinished.swap_remove(job)
-    @finished.add(job)
+    @listed_done.add(job)
   } else {
     @unfinished[job] = state
   }
@@ -60,13 +60,13 @@ pub fn Jobs.set(edit self, job: Job, state: State) {
 }
 
 // Takes the `done` jobs off the list, and returns how many there were.
-pub fn Jobs.clear_finished(edit self) -> Int {
+pub fn Jobs.clear_done(edit self) -> Int {
   claim every job: Job { @state(job) == (old self).state(job) }
   claim every job: Job { @is_cleared(job) == (@state(job) == :done) }
   claim result == (old self).listed_count() - @listed_count()
 
   // `Set.clear` would keep the room that the largest batch took.
-  batch = replace(edit @finished, Set())
+  batch = replace(edit @listed_done, Set())
   @cleared.add_all(batch)
   batch.size
 }
@@ -101,7 +101,7 @@ pub fn Jobs.unfinished_in_order(self) -> List<Job> {
   @unfinished.keys().sorted()
 }
 
-pub fn Jobs.in_order(self) -> List<(Job, State)> {
+pub fn Jobs.listed_in_order(self) -> List<(Job, State)> {
   // `show` hides just the cleared jobs, and invents none.
   claim every (job, state) in result { @state(job) == state and not @is_cleared(job) }
   claim every job: Job {
@@ -110,7 +110,7 @@ pub fn Jobs.in_order(self) -> List<(Job, State)> {
 
   claim result.size == @listed_count()
 
-  (@unfinished.keys() + @finished.keys()).sorted()
+  (@unfinished.keys() + @listed_done.keys()).sorted()
     .map(job => (job, @unfinished.get(job) else :done))
 }
 
@@ -118,7 +118,7 @@ test "jobs are listed in byte order of name" {
   var jobs = Jobs()
   for job in ["b", "a0", "a", "9", "10", "a-"] { jobs.set(job, :sent) }
   expect jobs.pending_in_order() == ["10", "9", "a", "a-", "a0", "b"]
-  expect jobs.in_order().map(((job, _)) => job) == jobs.pending_in_order()
+  expect jobs.listed_in_order().map(((job, _)) => job) == jobs.pending_in_order()
 }
 
 test "a job stays on the pending list when it's held or sent again, and leaves when it's done" {
@@ -154,9 +154,9 @@ test "a job is on the granted list once, and only while it's granted" {
 test "clearing takes just the done jobs off the list, and counts each once" {
   var jobs = Jobs()
   for state in State.all { jobs.set(state.name, state) }
-  unfinished = jobs.in_order().filter(((_, state)) => state != :done)
-  expect jobs.clear_finished() == 1
-  expect jobs.clear_finished() == 0
-  expect jobs.in_order() == unfinished
+  unfinished = jobs.listed_in_order().filter(((_, state)) => state != :done)
+  expect jobs.clear_done() == 1
+  expect jobs.clear_done() == 0
+  expect jobs.listed_in_order() == unfinished
   expect jobs.state("done") == :done
 }

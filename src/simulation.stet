@@ -325,12 +325,12 @@ pub proof fn tick_asks_about_own_job(start: Simulation, end: Simulation, job: Jo
 pub proof fn clear_drops_just_done_jobs(start: Simulation, end: Simulation, name: SpoolerName) {
   require spooler_acted(start, name, :clear, end)
 
-  claim every (job, state) in spooler_of(start, name).jobs.in_order() {
-    state == :done or spooler_of(end, name).jobs.in_order().has((job, state))
+  claim every (job, state) in spooler_of(start, name).jobs.listed_in_order() {
+    state == :done or spooler_of(end, name).jobs.listed_in_order().has((job, state))
   }
 
   claim if spooler_of(start, name).is_up {
-    every (_, state) in spooler_of(end, name).jobs.in_order() { state != :done }
+    every (_, state) in spooler_of(end, name).jobs.listed_in_order() { state != :done }
   }
 }
 
@@ -429,7 +429,7 @@ fn answer_text(answer: Answer) -> Text {
 
 fn show_spooler(node: Spooler) -> Text {
   var line: Text = if node.is_up { node.role.name } else { "down" }
-  for (job, state) in node.jobs.in_order() { line.add(" {job}={state.name}") }
+  for (job, state) in node.jobs.listed_in_order() { line.add(" {job}={state.name}") }
   line
 }
 

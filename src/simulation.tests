@@ -56,7 +56,7 @@ fn Run.is_fresh(self, node: Node, job: Job, number: Int) -> Bool {
 fn Run.held(self) -> List<(SpoolerName, Job)> {
   SpoolerName.all.flat_map(
     name => @spooler(name).jobs
-      .in_order()
+      .listed_in_order()
       .filter_map(((job, state)) => if state == :held { (name, job) } else { none })
   )
 }
@@ -65,7 +65,7 @@ fn Run.held(self) -> List<(SpoolerName, Job)> {
 fn Run.observe(edit self, command: Command) -> Text {
   sent_before = @simulation.network.size
   if command is :event(name, :clear) and @spooler(name).is_up {
-    for (job, state) in @spooler(name).jobs.in_order() {
+    for (job, state) in @spooler(name).jobs.listed_in_order() {
       if state == :done { @cleared.push((name, job)) }
     }
   }
@@ -125,17 +125,17 @@ fn Run.check(edit self, command: Command) {
     expect copies <= 1 + @releases.count(released => released == job)
   }
 
-  for (job, state) in @simulation.a.jobs.in_order() {
+  for (job, state) in @simulation.a.jobs.listed_in_order() {
     expect state == :copying or @simulation.b.jobs.state(job) is not none
   }
 }
 
 // Tries P10 and P11 on a copy of the simulation.
 fn Run.check_clear(self, name: SpoolerName) {
-  before = @spooler(name).jobs.in_order()
-  var next = copy @simulation
-  line = next.run(:event(name, :clear))
-  after = (if name == :a { next.a } else { next.b }).jobs.in_order()
+  before = @spooler(name).jobs.listed_in_order()
+  var next = Run { simulation: @simulation }
+  line = next.simulation.run(:event(name, :clear))
+  after = next.spooler(name).jobs.listed_in_order()
   if @spooler(name).is_up {
     expect after == before.filter(((_, state)) => state != :done)
     expect line == "cleared {before.size - after.size}"
@@ -148,7 +148,7 @@ fn Run.check_clear(self, name: SpoolerName) {
 fn Run.check_cleared_jobs_stay_off(self) {
   for (name, job) in @cleared {
     jobs = @spooler(name).jobs
-    expect jobs.state(job) == :done and jobs.in_order().all(((listed, _)) => listed != job)
+    expect jobs.state(job) == :done and jobs.listed_in_order().all(((listed, _)) => listed != job)
     expect @simulation.b.jobs.state(job) is not none
   }
 }
@@ -162,7 +162,7 @@ fn Run.check_none_stranded(self, command: Command, sent: [Envelope]) {
 
   if command is :event(:b, :tick) {
     // A takeover prints a queued job, and the reply to that PRINT says how it ended.
-    for (job, state) in @simulation.b.jobs.in_order() {
+    for (job, state) in @simulation.b.jobs.listed_in_order() {
       asked =
         sent.count(each => each.to == :p and each.message is :about(_, named) and named == job)
       expect asked == if state is :sent | :held { 1 } else { 0 }
@@ -248,7 +248,8 @@ fn Run.summary(self) -> Text {
     }
   }
 
-  spoolers = "{a.is_up} {a.jobs.in_order()} {b.is_up} {b.role} {b.silence} {b.jobs.in_order()}"
+  spoolers =
+    "{a.is_up} {a.jobs.listed_in_order()} {b.is_up} {b.role} {b.silence} {b.jobs.listed_in_order()}"
   releases = "{@releases.size} {a.release_count("j")} {b.release_count("j")}"
   cleared = SpoolerName.all.map(name => @cleared.has((name, "j")))
   "{spoolers} {cleared} {show_printer(printer)} {releases} {b.failbacks} {messages.sorted()}"

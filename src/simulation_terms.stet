@@ -42,6 +42,10 @@ spec fn node_of(name: SpoolerName) -> Node {
   if name == :a { :a } else { :b }
 }
 
+spec fn peer_of(name: SpoolerName) -> SpoolerName {
+  if name == :a { :b } else { :a }
+}
+
 spec fn spooler_of(run: Simulation, name: SpoolerName) -> Spooler {
   if name == :a { run.a } else { run.b }
 }
@@ -153,10 +157,10 @@ spec fn spooler_acted(
   event: Event,
   after: Simulation,
 ) -> Bool {
-  node = if name == :a { before.a } else { before.b }
+  node = spooler_of(before, name)
   sent = sent_since(before, after)
-  follows_rules(node, event, if name == :a { after.a } else { after.b })
-    and (if name == :a { identical(after.b, before.b) } else { identical(after.a, before.a) })
+  follows_rules(node, event, spooler_of(after, name))
+    and identical(spooler_of(after, peer_of(name)), spooler_of(before, peer_of(name)))
     and identical(after.printer, before.printer)
     and (every envelope in sent { envelope.from == node_of(name) })
     and (every message: Message {

@@ -117,7 +117,7 @@ pub fn Spooler.step(edit self, event: Event) -> Outcome {
 
   // P12, for any state and any command: what an operator is told of a job, `show` bears out.
   claim if event is not :receive(_, _) and result.answer is :state(state) {
-    subject(event) is some(job) and @jobs.in_order().has((job, state))
+    subject(event) is some(job) and @jobs.listed_in_order().has((job, state))
   }
 
   // P2
@@ -143,7 +143,7 @@ pub fn Spooler.step(edit self, event: Event) -> Outcome {
     :release(job) => @release(job)
     :tick => @tick()
     :failback => @fail_back()
-    :clear => Outcome { answer: :cleared(@jobs.clear_finished()) }
+    :clear => Outcome { answer: :cleared(@jobs.clear_done()) }
     :receive(from, message) => @receive(from, message)
   }
 }

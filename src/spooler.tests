@@ -181,5 +181,5 @@ test "a takeover sends one message for each unfinished job, and leaves a held on
     send(:p, :query(0), "sent"),
   ]
 
-  expect b.jobs.in_order().map(((_, state)) => state) == [:done, :sent, :held, :sent, :sent]
+  expect b.jobs.listed_in_order().map(((_, state)) => state) == [:done, :sent, :held, :sent, :sent]
 }
