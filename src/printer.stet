@@ -35,8 +35,8 @@ pub fn Printer.receive(edit self, number: Int, message: Message) -> Message? {
   // UNSEEN invites the operator to print again, so it's only said of a job with no copy.
   claim result == match message {
     :about(:print, job) => :about(:done, job)
-    :about(:query(releases), job) =>
-      :about(if @copies_of(job) == 0 { :unseen(releases) } else { :done }, job)
+    :about(:query(asked), job) =>
+      :about(if @copies_of(job) == 0 { :unseen(asked) } else { :done }, job)
     else => none
   }
 
@@ -45,8 +45,7 @@ pub fn Printer.receive(edit self, number: Int, message: Message) -> Message? {
       if @printed_numbers.add(number) { @copies.increment(job) }
       :about(:done, job)
     }
-    :about(:query(releases), job) =>
-      :about(if @copies.has(job) { :done } else { :unseen(releases) }, job)
+    :about(:query(asked), job) => :about(if @copies.has(job) { :done } else { :unseen(asked) }, job)
     else => none
   }
 }
@@ -71,10 +70,11 @@ test "each PRINT makes one copy, however often it's delivered" {
 }
 
 test "a QUERY says whether the job was ever printed, and prints nothing" {
+  asked = each(protocol.Asked.after_releases(2), :on_beat)
   var printer = Printer()
-  expect printer.receive(1, :about(:query(2), "j")) == :about(:unseen(2), "j")
+  expect printer.receive(1, :about(:query(asked), "j")) == :about(:unseen(asked), "j")
   expect printer.copies_in_order().is_empty()
 
   _ = printer.receive(2, :about(:print, "j"))
-  expect printer.receive(1, :about(:query(2), "j")) == :about(:done, "j")
+  expect printer.receive(1, :about(:query(asked), "j")) == :about(:done, "j")
 }

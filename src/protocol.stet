@@ -14,19 +14,13 @@ pub table Node | label: Str {
   p            | "P"
 }
 
-// What a message says about its job. A QUERY carries the number of times that its sender has
-// released the job, and UNSEEN hands that back, so that an old one can be told apart (R6). A
-// QUERY that B sends on a BEAT carries none, so its UNSEEN is always old (R17).
-pub type Kind =
-  | copy
-  | stored
-  | claim
-  | grant
-  | moved
-  | print
-  | query(releases: Int?)
-  | done
-  | unseen(releases: Int?)
+// When a QUERY was sent. Its UNSEEN hands this back, so that an old one can be told apart (R6).
+pub type Asked =
+  | on_beat                     // Standby B sent it on a BEAT (R17).
+  | after_releases(count: Int)  // A tick sent it, when its spooler had released the job this often.
+
+// What a message says about its job.
+pub type Kind = copy | stored | claim | grant | moved | print | query(Asked) | done | unseen(Asked)
 
 pub table Kind.label(self) -> Str {
   :copy      => "COPY"

@@ -85,18 +85,18 @@ pub type Simulation {
   // and each UNSEEN has the count of the QUERY that it answers.
   claim every release in @releases { release.sent_before <= @network.size }
   claim every at, envelope in @network {
-    if envelope.message is :about(:query(some(count)), job) {
+    if envelope.message is :about(:query(:after_releases(count)), job) {
       current = (if envelope.from == :a { @a } else { @b }).release_count(job)
       count <= current
         and (count < current) == is_before_release(@releases, envelope.from, job, at + 1)
     }
   }
 
-  // P14 holds because a QUERY has no count just when it was sent on a BEAT.
+  // P14 holds because a QUERY says `on_beat` just when it was sent on a BEAT.
   claim every beat in @beats { beat.sent_after <= @network.size }
   claim every at, envelope in @network {
-    if envelope.message is :about(:query(count), _) {
-      (count is none) == is_sent_on_beat(@beats, at + 1)
+    if envelope.message is :about(:query(asked), _) {
+      (asked is :on_beat) == is_sent_on_beat(@beats, at + 1)
     }
   }
 
@@ -244,7 +244,7 @@ pub proof fn held_job_on_paper_finishes(
   }
 
   spec node = spooler_of(start, name)
-  spec kind = Kind.query(node.release_count(job))
+  spec kind = Kind.query(:after_releases(node.release_count(job)))
   prove carries(sent_since(start, ticked), :about(kind, job))
 
   prove spooler_of(ticked, name).is_up and spooler_of(ticked, name).jobs.state(job) == :held
@@ -283,7 +283,7 @@ pub proof fn granted_job_on_paper_finishes(
   }
 
   prove start.network.get(beat - 1) == Envelope { from: :a, to: :b, message: :beat }
-  prove carries(sent_since(start, heard), :about(:query(none), job))
+  prove carries(sent_since(start, heard), :about(:query(:on_beat), job))
 
   prove heard.b.is_up and heard.b.jobs.state(job) == :granted
 
@@ -318,7 +318,8 @@ pub proof fn tick_asks_about_own_job(start: Simulation, end: Simulation, job: Jo
 
   claim any envelope in sent_since(start, end) { is_query(envelope, :b, job) }
 
-  prove carries(sent_since(start, end), :about(:query(start.b.release_count(job)), job))
+  spec kind = Kind.query(:after_releases(start.b.release_count(job)))
+  prove carries(sent_since(start, end), :about(kind, job))
 }
 
 // P10 and P11, for the lists that `show` is written from before and after a `clear`.

@@ -136,8 +136,8 @@ spec fn is_reply_to_a(envelope: Envelope, job: Job) -> Bool {
 
 spec fn echoes(reply: Envelope, request: Envelope) -> Bool {
   match reply.message {
-    :about(:unseen(count), job) =>
-      request.from == reply.to and request.message == :about(:query(count), job)
+    :about(:unseen(asked), job) =>
+      request.from == reply.to and request.message == :about(:query(asked), job)
     :accept(count) => request.message == :offer(count)
     else => true
   }
@@ -198,7 +198,7 @@ spec fn was_delivered(before: Simulation, number: Int, after: Simulation) -> Boo
 
 // R5
 spec fn printer_reply(request: Kind, copies: Int) -> Kind {
-  if request is :query(releases) and copies == 0 { :unseen(releases) } else { :done }
+  if request is :query(asked) and copies == 0 { :unseen(asked) } else { :done }
 }
 
 spec fn prints_sent(network: [Envelope], job: Job) -> Int {

@@ -2,7 +2,7 @@
 part spooler_terms
 
 import ./jobs { Jobs, State }
-import ./protocol { Job, Kind, Message, Node, Send }
+import ./protocol { Asked, Job, Kind, Message, Node, Send }
 
 // Standby or returning B becomes active on this many ticks without a message from A.
 const takeover_silence = 3
@@ -224,6 +224,11 @@ fn Spooler.tick(edit self) -> Outcome {
   Outcome { answer: :role(@role), sends }
 }
 
+// The QUERY that a tick sends.
+fn Spooler.query(self, job: Job) -> Send {
+  send(:p, :query(:after_releases(@release_count(job))), job)
+}
+
 // R7. A job that's `sent`, `held` or `moved` is only asked about, since its PRINT may still arrive.
 fn Spooler.retries(self) -> List<Send> {
   claim every job: Job { print_count(result, job) == 0 }
@@ -242,8 +247,8 @@ fn Spooler.retries(self) -> List<Send> {
   @jobs.pending_in_order().filter_map(job => match @jobs.state(job) {
     :copying if @role == :primary => send(:b, :copy, job)
     :claiming if @role == :primary => send(:b, :claim, job)
-    :moved if @role == :primary => send(:p, :query(@release_count(job)), job)
-    :sent | :held => send(:p, :query(@release_count(job)), job)
+    :moved if @role == :primary => @query(job)
+    :sent | :held => @query(job)
     else => none
   })
 }
@@ -263,7 +268,7 @@ fn Spooler.take_over(edit self) -> List<Send> {
     before = (old self).jobs.state(job)
     @jobs.state(job) == after_takeover(before)
       and print_count(result, job) == if before == :queued { 1 } else { 0 }
-      and has_message(result, :query(@release_count(job)), job)
+      and has_message(result, :query(:after_releases(@release_count(job))), job)
         == (before is :granted | :sent | :held)
   }
 
@@ -276,14 +281,17 @@ fn Spooler.take_over(edit self) -> List<Send> {
       is_swept = unfinished[..at].has(other)
       @jobs.state(other) == (if is_swept { after_takeover(before) } else { before })
         and print_count(sends, other) == if is_swept and before == :queued { 1 } else { 0 }
-        and has_message(sends, :query(@release_count(other)), other)
+        and has_message(sends, :query(:after_releases(@release_count(other))), other)
           == (is_swept and before is :granted | :sent | :held)
     }
 
     sends.append(match @jobs.state(job) {
       :queued => @advance(job, :sent, :p, :print)
-      :granted => @advance(job, :sent, :p, :query(@release_count(job)))
-      :sent | :held => [send(:p, :query(@release_count(job)), job)]
+      :granted => {
+        @jobs.set(job, :sent)
+        [@query(job)]
+      }
+      :sent | :held => [@query(job)]
       else => continue
     })
   }
@@ -297,7 +305,7 @@ fn Spooler.receive(edit self, from: Node, message: Message) -> Outcome {
     // R17. A sends its DONE just once, so B can't count on hearing how a granted job ended.
     :beat if @role == :standby => Outcome {
       answer: :ok,
-      sends: @jobs.granted_in_order().map(job => send(:p, :query(none), job)),
+      sends: @jobs.granted_in_order().map(job => send(:p, :query(:on_beat), job)),
     }
     :beat => Outcome { answer: :ok }
     :about(kind, job) => {
@@ -340,9 +348,7 @@ fn Spooler.react(edit self, kind: Kind, job: Job) -> List<Send> {
       @jobs.set(job, :done)
       []
     }
-    // An UNSEEN with a lower count answers a QUERY from before the latest release, and one with
-    // none answers a QUERY that was sent on a BEAT.
-    (_, :unseen(releases), :sent) if releases == @release_count(job) => {
+    (_, :unseen(asked), :sent) if not @is_old_unseen(asked, job) => {
       @jobs.set(job, :held)
       []
     }
@@ -352,5 +358,13 @@ fn Spooler.react(edit self, kind: Kind, job: Job) -> List<Send> {
 
     // R12
     else => []
+  }
+}
+
+// R6 and R17
+fn Spooler.is_old_unseen(self, asked: Asked, job: Job) -> Bool {
+  match asked {
+    :on_beat => true  // A may simply not have printed yet.
+    :after_releases(count) => count != @release_count(job)
   }
 }

@@ -40,7 +40,7 @@ test "standby B stores and grants, and replies again to a repeated message" {
 test "a job that the printer hasn't seen is held until it's released" {
   var a = Spooler.primary().holding(:sent)
   expect a.step(:release(each("j", "other"))) == Outcome { answer: :refused }
-  expect a.step(from(:p, :unseen(0))) == silent(:held)
+  expect a.step(from(:p, :unseen(:after_releases(0)))) == silent(:held)
   expect a.step(:release("j")) == sending(:sent, :p, :print)
 }
 
@@ -49,11 +49,11 @@ test "only an UNSEEN from after the latest release holds a job again, but any DO
   for releases in 1..=3 {
     expect node.step(:release("j")) == sending(:sent, :p, :print)
     for earlier in 0..releases {
-      expect node.step(from(:p, :unseen(earlier))) == silent(:sent)
+      expect node.step(from(:p, :unseen(:after_releases(earlier)))) == silent(:sent)
     }
 
-    expect node.step(:tick).sends.last() == send(:p, :query(releases), "j")
-    expect node.step(from(:p, :unseen(releases))) == silent(:held)
+    expect node.step(:tick).sends.last() == send(:p, :query(:after_releases(releases)), "j")
+    expect node.step(from(:p, :unseen(:after_releases(releases)))) == silent(:held)
   }
 
   expect node.step(from(:p, :done)).answer == :state(:done)
@@ -78,9 +78,9 @@ test "A's tick sends a beat, and then retries its jobs in order" {
     Send { to: :b, message: :beat },
     send(:b, :claim, "claiming"),
     send(:b, :copy, "copying"),
-    send(:p, :query(0), "held"),
-    send(:p, :query(0), "moved"),
-    send(:p, :query(0), "sent"),
+    send(:p, :query(:after_releases(0)), "held"),
+    send(:p, :query(:after_releases(0)), "moved"),
+    send(:p, :query(:after_releases(0)), "sent"),
   ]
 }
 
@@ -107,11 +107,18 @@ test "on its third silent tick B prints what's queued, and asks about what's gra
   b.tick_twice()
   expect b.step(:tick) == Outcome {
     answer: :role(:active),
-    sends: [send(:p, :print, "a"), send(:p, :query(0), "b"), send(:p, :print, "d")],
+    sends: [
+      send(:p, :print, "a"),
+      send(:p, :query(:after_releases(0)), "b"),
+      send(:p, :print, "d"),
+    ],
   }
 
-  expect b.step(:tick).sends
-    == [send(:p, :query(0), "a"), send(:p, :query(0), "b"), send(:p, :query(0), "d")]
+  expect b.step(:tick).sends == [
+    send(:p, :query(:after_releases(0)), "a"),
+    send(:p, :query(:after_releases(0)), "b"),
+    send(:p, :query(:after_releases(0)), "d"),
+  ]
 }
 
 test "a restart, or any message from A, starts the count of silence again" {
@@ -148,25 +155,27 @@ test "standby B replies only MOVED about a job that it has taken on" {
 test "standby B asks about a job that it has taken on, and holds, releases and finishes it" {
   var b = Spooler.standby().holding(:sent)
   b.jobs.set("k", each(:queued, :granted))
-  expect b.step(:tick) == Outcome { answer: :role(:standby), sends: [send(:p, :query(0), "j")] }
-  expect b.step(from(:p, :unseen(0))) == silent(:held)
-  expect b.step(:tick) == Outcome { answer: :role(:standby), sends: [send(:p, :query(0), "j")] }
+  expect b.step(:tick)
+    == Outcome { answer: :role(:standby), sends: [send(:p, :query(:after_releases(0)), "j")] }
+  expect b.step(from(:p, :unseen(:after_releases(0)))) == silent(:held)
+  expect b.step(:tick)
+    == Outcome { answer: :role(:standby), sends: [send(:p, :query(:after_releases(0)), "j")] }
   expect b.step(:release("j")) == sending(:sent, :p, :print)
-  expect b.step(from(:p, :unseen(0))) == silent(:sent)
+  expect b.step(from(:p, :unseen(:after_releases(0)))) == silent(:sent)
   expect b.step(from(:p, :done)) == silent(:done)
 }
 
 test "on a BEAT, only standby B asks about its granted jobs, and about no others" {
   var b = Spooler { role: each(:standby, :active, :returning) }
   for state in State.all { b.jobs.set(state.name, state) }
-  sends: List<Send> = if b.role == :standby { [send(:p, :query(none), "granted")] } else { [] }
+  sends: List<Send> = if b.role == :standby { [send(:p, :query(:on_beat), "granted")] } else { [] }
   expect b.step(:receive(:a, :beat)) == Outcome { answer: :ok, sends }
 }
 
 test "the UNSEEN for a BEAT's QUERY changes nothing, but a DONE finishes the job" {
   state = each(State.granted, :sent, :held)
   var b = Spooler { role: each(:standby, :active, :returning) }.holding(state)
-  expect b.step(from(:p, :unseen(none))) == silent(state)
+  expect b.step(from(:p, :unseen(:on_beat))) == silent(state)
   expect b.step(from(:p, :done)) == silent(:done)
 }
 
@@ -175,10 +184,10 @@ test "a takeover sends one message for each unfinished job, and leaves a held on
   b.tick_twice()
   for state in [State.sent, :queued, :held, :granted, :done] { b.jobs.set(state.name, state) }
   expect b.step(:tick).sends == [
-    send(:p, :query(0), "granted"),
-    send(:p, :query(0), "held"),
+    send(:p, :query(:after_releases(0)), "granted"),
+    send(:p, :query(:after_releases(0)), "held"),
     send(:p, :print, "queued"),
-    send(:p, :query(0), "sent"),
+    send(:p, :query(:after_releases(0)), "sent"),
   ]
 
   expect b.jobs.listed_in_order().map(((_, state)) => state) == [:done, :sent, :held, :sent, :sent]

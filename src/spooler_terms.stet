@@ -26,8 +26,9 @@ pub spec fn stands_behind(sender: Spooler, message: Message) -> Bool {
     :grant => sender.role == :standby and state == :granted
     :moved => is_own_job(sender, job) and state is not none
     :print => state == :sent
-    :query(none) => sender.role == :standby and state == :granted
-    :query(releases) => awaits_printer(sender, job) and releases == sender.release_count(job)
+    :query(:on_beat) => sender.role == :standby and state == :granted
+    :query(:after_releases(count)) =>
+      awaits_printer(sender, job) and count == sender.release_count(job)
     :done => state == :done
     :unseen(_) => false
   }
@@ -92,9 +93,10 @@ pub spec fn must_send(node: Spooler, event: Event, kind: Kind, job: Job) -> Bool
       :moved => is_own_job(node, job)
         and (receives(node, event, :copy, job) or receives(node, event, :claim, job))
       :print => must_print(node, event, job)
-      :query(none) => node.role == :standby and event is :receive(_, :beat) and state == :granted
-      :query(releases) =>
-        takes_over(node, event) and state == :granted and releases == node.release_count(job)
+      :query(:on_beat) =>
+        node.role == :standby and event is :receive(_, :beat) and state == :granted
+      :query(:after_releases(count)) =>
+        takes_over(node, event) and state == :granted and count == node.release_count(job)
       :done => is_a and receives(node, event, :done, job) and state is not none and state != :done
       :unseen(_) => false
     })
@@ -106,7 +108,7 @@ spec fn must_retry(node: Spooler, kind: Kind, job: Job) -> Bool {
   match kind {
     :copy => node.role == :primary and state == :copying
     :claim => node.role == :primary and state == :claiming
-    :query(releases) => awaits_printer(node, job) and releases == node.release_count(job)
+    :query(:after_releases(count)) => awaits_printer(node, job) and count == node.release_count(job)
     else => false
   }
 }
@@ -159,7 +161,7 @@ spec fn next_failbacks(node: Spooler, event: Event) -> Int {
   node.failbacks + if fails_back(node, event) { 1 } else { 0 }
 }
 
-// R2 to R15
+// R2 to R15, and R17
 spec fn next_state(node: Spooler, event: Event, job: Job) -> State? {
   state = node.jobs.state(job)
   if takes_over(node, event) { return after_takeover(state) }
@@ -168,8 +170,12 @@ spec fn next_state(node: Spooler, event: Event, job: Job) -> State? {
     (:primary, :submit(_), none) => :copying
     (:active | :returning, :submit(_), none) => :sent
     (_, :release(_), :held) => :sent
-    (_, :receive(_, :about(:unseen(releases), _)), _) if releases != node.release_count(job) =>
-      state
+
+    // An old UNSEEN changes nothing. Its QUERY was sent on a BEAT (R17), or before a release (R6).
+    (_, :receive(_, :about(:unseen(:on_beat), _)), _) => state
+    (_, :receive(_, :about(:unseen(:after_releases(count)), _)), _)
+      if count != node.release_count(job) => state
+
     (_, :receive(_, :about(kind, _)), _) => after_message(node.role, kind, state)
     else => state
   }
