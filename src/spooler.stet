@@ -46,31 +46,11 @@ pub fn Spooler.standby() -> Spooler { Spooler { role: :standby } }
 
 pub fn Spooler.release_count(self, job: Job) -> Int { @releases.get(job) else 0 }
 
+// Its claims give the rules first, then SPEC.md's promises, and last the harm that they prevent.
 pub fn Spooler.step(edit self, event: Event) -> Outcome {
-  // P1, and that a step never sends the same PRINT twice.
-  claim every job: Job {
-    print_count(result.sends, job) == if must_print(old self, event, job) { 1 } else { 0 }
-  }
-
-  // Each message goes to the node that it's meant for, so P1's PRINTs are the printer's.
-  claim every sent in result.sends { is_addressed_right(@role, sent) }
-
-  // The handshake: a message never says more than its sender's state bears out.
-  claim every sent in result.sends { stands_behind(self, sent.message) }
-
-  // B replies to A exactly when R3 and R9 say.
-  claim every job: Job {
-    is_copy = receives(old self, event, :copy, job)
-    is_claim = receives(old self, event, :claim, job)
-    may_grant = (old self).jobs.state(job) is :queued | :granted
-    is_own = is_own_job(old self, job)
-    has_message(result.sends, :stored, job) == (old @role == :standby and is_copy and not is_own)
-      and has_message(result.sends, :grant, job)
-        == (old @role == :standby and is_claim and may_grant)
-      and has_message(result.sends, :moved, job) == (is_own and (is_copy or is_claim))
-  }
-
-  // No job is left waiting for a message that's never sent, however many jobs there are.
+  // The rules: the new state, the answer and the messages are just those that SPEC.md gives.
+  claim follows_rules(old self, event, self)
+  claim is_right_answer(result.answer, old self, event, self)
   claim every kind: Kind, job: Job {
     has_message(result.sends, kind, job) == must_send(old self, event, kind, job)
   }
@@ -80,9 +60,25 @@ pub fn Spooler.step(edit self, event: Event) -> Outcome {
       or has_signal(result.sends, message) == must_signal(old self, event, message)
   }
 
-  // The role only changes by what P1 calls a takeover, or in the course of a failback.
-  claim @role == next_role(old self, event)
-  claim @failbacks == next_failbacks(old self, event)
+  claim every sent in result.sends { is_addressed_right(@role, sent) }
+
+  // P1: a step sends just the PRINTs that it must, and never the same one twice.
+  claim every job: Job {
+    print_count(result.sends, job) == if must_print(old self, event, job) { 1 } else { 0 }
+  }
+
+  // P2: no job is forgotten, and a `done` job stays `done`.
+  claim every job: Job { keeps((old self).jobs.state(job), @jobs.state(job)) }
+
+  // P3: an event that's turned away has no effect.
+  claim if result.answer is :down | :refused {
+    identical(self, old self) and result.sends.is_empty()
+  }
+
+  // P12, for any state and any command: what an operator is told of a job, `show` bears out.
+  claim if event is not :receive(_, _) and result.answer is :state(state) {
+    subject(event) is some(job) and @jobs.listed_in_order().has((job, state))
+  }
 
   // The harm behind P1: a job that may already be on paper is only printed again by a release.
   claim every job: Job {
@@ -98,35 +94,8 @@ pub fn Spooler.step(edit self, event: Event) -> Outcome {
     }
   }
 
-  // P1, R6 and the handshake turn on the job's state, its releases, the silence and being up, so
-  // each of those changes just as the rules say.
-  claim every job: Job { @jobs.state(job) == next_state(old self, event, job) }
-  claim every job: Job {
-    @release_count(job) == next_release_count(old self, event, job)
-  }
-
-  // R16: only `clear` takes a job off the list, and nothing puts one back.
-  claim every job: Job {
-    @jobs.is_cleared(job) == next_is_cleared(old self, event, job)
-  }
-
-  claim @role is :primary | :active or @silence == next_silence(old self, event)
-  claim @is_up == (event is :restart or (old @is_up and event is not :crash))
-
-  claim is_right_answer(result.answer, old self, event, self)
-
-  // P12, for any state and any command: what an operator is told of a job, `show` bears out.
-  claim if event is not :receive(_, _) and result.answer is :state(state) {
-    subject(event) is some(job) and @jobs.listed_in_order().has((job, state))
-  }
-
-  // P2
-  claim every job: Job { keeps((old self).jobs.state(job), @jobs.state(job)) }
-
-  // P3
-  claim if result.answer is :down | :refused {
-    identical(self, old self) and result.sends.is_empty()
-  }
+  // No other node is misled: a message never says more than its sender's state bears out.
+  claim every sent in result.sends { stands_behind(self, sent.message) }
 
   match event {
     :crash => {
@@ -231,17 +200,15 @@ fn Spooler.query(self, job: Job) -> Send {
 
 // R7. A job that's `sent`, `held` or `moved` is only asked about, since its PRINT may still arrive.
 fn Spooler.retries(self) -> List<Send> {
+  // It sends just the messages that R7 lists. Each names a job, and none is a PRINT.
+  claim every kind: Kind, job: Job {
+    has_message(result, kind, job) == must_retry(self, kind, job)
+  }
+
+  claim every sent in result { sent.message is :about(:copy | :claim | :query(_), _) }
   claim every job: Job { print_count(result, job) == 0 }
   claim every sent in result {
     is_addressed_right(@role, sent) and stands_behind(self, sent.message)
-  }
-
-  claim every sent in result {
-    sent.message is :about(:copy | :claim | :query(_) | :print, _)
-  }
-
-  claim every kind: Kind, job: Job {
-    has_message(result, kind, job) == must_retry(self, kind, job)
   }
 
   @jobs.pending_in_order().filter_map(job => match @jobs.state(job) {
@@ -260,9 +227,7 @@ fn Spooler.take_over(edit self) -> List<Send> {
     is_addressed_right(@role, sent) and stands_behind(self, sent.message)
   }
 
-  claim every sent in result {
-    sent.message is :about(:copy | :claim | :query(_) | :print, _)
-  }
+  claim every sent in result { sent.message is :about(:query(_) | :print, _) }
 
   claim every job: Job {
     before = (old self).jobs.state(job)
