@@ -38,6 +38,15 @@ pub table Kind.label(self) -> Str {
 // old one can be told apart (R14).
 pub type Message = beat | offer(failbacks: Int) | accept(failbacks: Int) | about(Kind, Job)
 
+pub fn Message.label(self) -> Str {
+  match self {
+    :beat => "BEAT"
+    :offer(_) => "OFFER"
+    :accept(_) => "ACCEPT"
+    :about(kind, _) => kind.label()
+  }
+}
+
 pub data Send { to: Node, message: Message }
 
 expect Job.of("cheque-42") is not none

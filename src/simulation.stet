@@ -2,6 +2,7 @@
 part simulation_terms
 
 import ./commands { Command, SpoolerName }
+import ./output { outcome_line, show_printer, show_spooler }
 import ./printer { Printer }
 import ./protocol { Job, Kind, Message, Node, Send }
 import ./spooler {
@@ -354,11 +355,13 @@ inline fn Simulation.step(
   @releases = proof_only(@releases + released(self, name, event))
   @replies = proof_only(@replies + replied(old self, number))
   @failback_mark = proof_only(next_failback_mark(old self, name, event))
-  line = match name {
-    :a => post(edit @network, :a, @a.step(event))
-    :b => post(edit @network, :b, @b.step(event))
+  (from, outcome) = match name {
+    :a => (Node.a, @a.step(event))
+    :b => (Node.b, @b.step(event))
   }
 
+  line = outcome_line(from, outcome, @network.size)
+  post(edit @network, from, outcome.sends)
   @beats = proof_only(@beats + delivered_beat(old self, number, @network.size))
   proof sending_prints_nothing(old @network, @network, @printer)
   line
@@ -379,7 +382,8 @@ fn Simulation.deliver(edit self, number: Int) -> Text {
 
       prove every job: Job { @printer.copies_of(job) >= (old @printer).copies_of(job) }
       @replies = proof_only(@replies + [Reply { number: @network.size + 1, request: number }])
-      line = post(edit @network, :p, outcome)
+      line = outcome_line(:p, outcome, @network.size)
+      post(edit @network, :p, outcome.sends)
       proof delivery_counts_once(old @network, old @printer, @printer, number)
       proof sending_prints_nothing(old @network, @network, @printer)
       line
@@ -387,55 +391,16 @@ fn Simulation.deliver(edit self, number: Int) -> Text {
   }
 }
 
-// Puts a node's messages on the network, and returns the line that reports its outcome.
-fn post(edit network: List<Envelope>, from: Node, take outcome: Outcome) -> Text {
-  claim network == old network + envelopes(from, (old outcome).sends)
+// Puts a node's messages on the network.
+fn post(edit network: List<Envelope>, from: Node, take sends: List<Send>) {
+  claim network == old network + envelopes(from, old sends)
   claim every job: Job {
-    prints_sent(network, job)
-      == prints_sent(old network, job) + print_count((old outcome).sends, job)
+    prints_sent(network, job) == prints_sent(old network, job) + print_count(old sends, job)
   }
 
   claim every job: Job {
-    has_grant(network, job)
-      == (has_grant(old network, job) or has_message((old outcome).sends, :grant, job))
+    has_grant(network, job) == (has_grant(old network, job) or has_message(old sends, :grant, job))
   }
 
-  var line = answer_text(outcome.answer)
-  for Send { to, message } in take outcome.sends {
-    line.add(" | {network.size + 1} {from.label}>{to.label} ")
-    match message {
-      :beat => line.add("BEAT")
-      :offer(_) => line.add("OFFER")
-      :accept(_) => line.add("ACCEPT")
-      :about(kind, job) => line.add("{kind.label()} {job}")
-    }
-
-    network.push(Envelope { from, to, message })
-  }
-
-  line
-}
-
-fn answer_text(answer: Answer) -> Text {
-  match answer {
-    :ok => "ok"
-    :down => "down"
-    :refused => "refused"
-    :role(role) => role.name
-    :state(state) => state.name
-    :cleared(count) => "cleared {count}"
-    :unknown_job => panic("a spooler was sent a message about a job that it can't know")
-  }
-}
-
-fn show_spooler(node: Spooler) -> Text {
-  var line: Text = if node.is_up { node.role.name } else { "down" }
-  for (job, state) in node.jobs.listed_in_order() { line.add(" {job}={state.name}") }
-  line
-}
-
-fn show_printer(node: Printer) -> Text {
-  var line = "printer"
-  for (job, copies) in node.copies_in_order() { line.add(" {job}={copies}") }
-  line
+  for Send { to, message } in take sends { network.push(Envelope { from, to, message }) }
 }
