@@ -19,10 +19,7 @@ pub proof fn held_job_on_paper_finishes(
   claim any envelope in sent_since(start, ticked) { is_query(envelope, node_of(name), job) }
 
   // Delivering that QUERY, and then the reply, finishes the job and prints nothing.
-  claim if ticked.network.get(query - 1) is some(envelope)
-      and is_query(envelope, node_of(name), job)
-      and was_delivered(ticked, query, asked)
-      and was_delivered(asked, asked.network.size, end) {
+  claim if query_was_answered(ticked, asked, end, name, job, query) {
     spooler_of(end, name).jobs.state(job) == :done
       and end.printer.copies_of(job) == start.printer.copies_of(job)
   }
@@ -32,13 +29,7 @@ pub proof fn held_job_on_paper_finishes(
   prove carries(sent_since(start, ticked), :about(kind, job))
 
   prove spooler_of(ticked, name).is_up and spooler_of(ticked, name).jobs.state(job) == :held
-  if ticked.network.get(query - 1) is some(envelope)
-      and is_query(envelope, node_of(name), job)
-      and was_delivered(ticked, query, asked) {
-    prove asked.printer.copies_of(job) == start.printer.copies_of(job)
-    prove asked.network.get(asked.network.size - 1)
-      == Envelope { from: :p, to: node_of(name), message: :about(:done, job) }
-  }
+  answered_query_finishes_job(ticked, asked, end, name, job, query)
 }
 
 // P13. The four states are those before and after three deliveries, as `run` relates them.
@@ -59,10 +50,7 @@ pub proof fn granted_job_on_paper_finishes(
   claim any envelope in sent_since(start, heard) { is_query(envelope, :b, job) }
 
   // Delivering that QUERY, and then the reply, finishes the job and prints nothing.
-  claim if heard.network.get(query - 1) is some(envelope)
-      and is_query(envelope, :b, job)
-      and was_delivered(heard, query, asked)
-      and was_delivered(asked, asked.network.size, end) {
+  claim if query_was_answered(heard, asked, end, :b, job, query) {
     end.b.jobs.state(job) == :done and end.printer.copies_of(job) == start.printer.copies_of(job)
   }
 
@@ -71,12 +59,30 @@ pub proof fn granted_job_on_paper_finishes(
 
   prove heard.b.is_up and heard.b.jobs.state(job) == :granted
 
-  if heard.network.get(query - 1) is some(envelope)
-      and is_query(envelope, :b, job)
-      and was_delivered(heard, query, asked) {
+  answered_query_finishes_job(heard, asked, end, :b, job, query)
+}
+
+// What P7 and P13 share, from the QUERY onward.
+proof fn answered_query_finishes_job(
+  start: Simulation,
+  asked: Simulation,
+  end: Simulation,
+  name: SpoolerName,
+  job: Job,
+  query: Int,
+) {
+  require spooler_of(start, name).is_up and knows(spooler_of(start, name), job)
+  require start.printer.copies_of(job) >= 1
+
+  claim if query_was_answered(start, asked, end, name, job, query) {
+    spooler_of(end, name).jobs.state(job) == :done
+      and end.printer.copies_of(job) == start.printer.copies_of(job)
+  }
+
+  if query_was_answered(start, asked, end, name, job, query) {
     prove asked.printer.copies_of(job) == start.printer.copies_of(job)
     prove asked.network.get(asked.network.size - 1)
-      == Envelope { from: :p, to: :b, message: :about(:done, job) }
+      == Envelope { from: :p, to: node_of(name), message: :about(:done, job) }
   }
 }
 

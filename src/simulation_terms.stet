@@ -196,6 +196,22 @@ spec fn was_delivered(before: Simulation, number: Int, after: Simulation) -> Boo
   }
 }
 
+// The message with this number is the spooler's QUERY about the job. Delivering it led from `start`
+// to `asked`, and delivering the printer's reply led on to `end`.
+spec fn query_was_answered(
+  start: Simulation,
+  asked: Simulation,
+  end: Simulation,
+  name: SpoolerName,
+  job: Job,
+  query: Int,
+) -> Bool {
+  start.network.get(query - 1) is some(envelope)
+    and is_query(envelope, node_of(name), job)
+    and was_delivered(start, query, asked)
+    and was_delivered(asked, asked.network.size, end)
+}
+
 // R5
 spec fn printer_reply(request: Kind, copies: Int) -> Kind {
   if request is :query(asked) and copies == 0 { :unseen(asked) } else { :done }
