@@ -96,37 +96,71 @@ fn Run.observe(edit self, command: Command) -> Text {
   line
 }
 
-// Runs the command, and then checks P4 to P6, P8 to P12, and P14.
+// Runs the command, and checks each promise that one command can break.
 fn Run.check(edit self, command: Command) {
-  if command is :event(name, :clear) { @check_clear(name) }
+  if command is :event(name, :clear) { @check_clear(name) }  // P10 and P11
+
   held_before = @held()
   was_standby = @simulation.b.role == :standby
   sent_before = @simulation.network.size
   line = @observe(command)
-  if command is :event(name, :submit(job)) and line.starts_with("done") {
-    expect show_spooler(@spooler(name)).contains(" {job}=done")
+  sent = @simulation.network[sent_before..]
+
+  @check_copies_within_releases()                       // P4
+  @check_b_knows_jobs()                                 // P5
+  @check_held_by_fresh_unseen(command, held_before)     // P6 and P14
+  @check_standby_by_fresh_accept(command, was_standby)  // P8
+  @check_none_stranded(command, sent)                   // P9
+  @check_done_answer_is_listed(command, line)           // P12
+  @check_cleared_jobs_stay_off()                        // R16
+}
+
+// P4
+fn Run.check_copies_within_releases(self) {
+  for (job, copies) in @simulation.printer.copies_in_order() {
+    expect copies <= 1 + @releases.count(released => released == job)
+  }
+}
+
+// P5, for the jobs that A lists and for those that have been cleared.
+fn Run.check_b_knows_jobs(self) {
+  for (job, state) in @simulation.a.jobs.listed_in_order() {
+    expect state == :copying or @simulation.b.jobs.state(job) is not none
   }
 
-  @check_cleared_jobs_stay_off()
-  if @simulation.b.role == :standby and not was_standby {
-    expect command is :deliver(number) and @fresh_offers.has(number)
-  }
+  for (_, job) in @cleared { expect @simulation.b.jobs.state(job) is not none }
+}
 
-  if @simulation.b.is_up {
-    @check_none_stranded(command, @simulation.network[sent_before..])
-  }
-
+// P6 and P14, given the jobs that were `held` before the command.
+fn Run.check_held_by_fresh_unseen(self, command: Command, held_before: [(SpoolerName, Job)]) {
   for (name, job) in @held() {
     expect held_before.has((name, job))
       or (command is :deliver(number) and @is_fresh(name.node(), job, number))
   }
+}
 
-  for (job, copies) in @simulation.printer.copies_in_order() {
-    expect copies <= 1 + @releases.count(released => released == job)
+// P8, given whether B was a standby before the command.
+fn Run.check_standby_by_fresh_accept(self, command: Command, was_standby: Bool) {
+  if @simulation.b.role == :standby and not was_standby {
+    expect command is :deliver(number) and @fresh_offers.has(number)
+  }
+}
+
+// P9, given the messages that the command sent.
+fn Run.check_none_stranded(self, command: Command, sent: [Envelope]) {
+  if not @simulation.b.is_up { return }
+  if command is :deliver(number)
+      and @simulation.network[number - 1].message is :about(:copy | :claim, job) {
+    expect sent.any(reply => reply.to == :a and reply.message is :about(_, named) and named == job)
   }
 
-  for (job, state) in @simulation.a.jobs.listed_in_order() {
-    expect state == :copying or @simulation.b.jobs.state(job) is not none
+  if command is :event(:b, :tick) {
+    // A takeover prints a queued job, and the reply to that PRINT says how it ended.
+    for (job, state) in @simulation.b.jobs.listed_in_order() {
+      asked =
+        sent.count(each => each.to == :p and each.message is :about(_, named) and named == job)
+      expect asked == if state is :sent | :held { 1 } else { 0 }
+    }
   }
 }
 
@@ -144,29 +178,18 @@ fn Run.check_clear(self, name: SpoolerName) {
   }
 }
 
-// R16, and P5 for the jobs that A no longer lists.
+// P12, given the line that the command printed.
+fn Run.check_done_answer_is_listed(self, command: Command, line: Str) {
+  if command is :event(name, :submit(job)) and line.starts_with("done") {
+    expect show_spooler(@spooler(name)).contains(" {job}=done")
+  }
+}
+
+// R16
 fn Run.check_cleared_jobs_stay_off(self) {
   for (name, job) in @cleared {
     jobs = @spooler(name).jobs
     expect jobs.state(job) == :done and jobs.listed_in_order().all(((listed, _)) => listed != job)
-    expect @simulation.b.jobs.state(job) is not none
-  }
-}
-
-// P9, given the messages that the command sent.
-fn Run.check_none_stranded(self, command: Command, sent: [Envelope]) {
-  if command is :deliver(number)
-      and @simulation.network[number - 1].message is :about(:copy | :claim, job) {
-    expect sent.any(reply => reply.to == :a and reply.message is :about(_, named) and named == job)
-  }
-
-  if command is :event(:b, :tick) {
-    // A takeover prints a queued job, and the reply to that PRINT says how it ended.
-    for (job, state) in @simulation.b.jobs.listed_in_order() {
-      asked =
-        sent.count(each => each.to == :p and each.message is :about(_, named) and named == job)
-      expect asked == if state is :sent | :held { 1 } else { 0 }
-    }
   }
 }
 
@@ -255,8 +278,9 @@ fn Run.summary(self) -> Text {
   "{spoolers} {cleared} {show_printer(printer)} {releases} {b.failbacks} {messages.sorted()}"
 }
 
-// Checks P4 to P12 in every state that one job can reach within these limits. `max_cleared` is how
-// many of the spoolers may have cleared it.
+// Visits every state that one job can reach within these limits. From each, it tries every command
+// with `Run.check`, and checks that held jobs (P7) and all other printed jobs finish.
+// `max_cleared` is how many of the spoolers may have cleared the job.
 fn check_every_state(max_releases: Int, max_failbacks: Int, max_cleared: Int = 0) {
   var seen = Set<Text>(), waiting = Deque<Run>()
   var most_copies = 0, held_on_paper = 0, most_failbacks = 0, most_cleared = 0
@@ -290,28 +314,28 @@ fn check_every_state(max_releases: Int, max_failbacks: Int, max_cleared: Int = 0
   expect held_on_paper > 0
 }
 
-test "P4 to P9 hold in every state that one job can reach, with up to two releases" {
+test "the promises hold in every state of one job, with up to two releases" {
   set_time_limit(480s)
   check_every_state(max_releases: 2, max_failbacks: 0)
 }
 
-test "P4 to P9 hold in every state that one job can reach, with a release and a failback" {
+test "the promises hold in every state of one job, with a release and a failback" {
   set_time_limit(1920s)
   check_every_state(max_releases: 1, max_failbacks: 1)
 }
 
-test "P4 to P9 hold in every state that one job can reach, with up to two failbacks" {
+test "the promises hold in every state of one job, with up to two failbacks" {
   set_time_limit(960s)
   check_every_state(max_releases: 0, max_failbacks: 2)
 }
 
-test "P4 to P12 hold in every state that one job can reach, with clears and a release or failback" {
+test "the promises hold in every state of one job, with clears and a release or failback" {
   set_time_limit(480s)
   releases = each(0, 1)
   check_every_state(max_releases: releases, max_failbacks: 1 - releases, max_cleared: 2)
 }
 
-test "P4 to P12 hold in a long random run with several jobs" (seed: u32) {
+test "the promises hold in a long random run with several jobs" (seed: u32) {
   var rng = random.new(seed), run = Run {}
   for _ in 0..200 {
     choices = run.choices(["a", "b", "c"])
