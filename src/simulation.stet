@@ -6,7 +6,7 @@ import ./output { outcome_line, show_printer, show_spooler }
 import ./printer { Printer }
 import ./protocol { Job, Kind, Message, Node, Send }
 import ./spooler {
-  Answer, Event, Outcome, Spooler, follows_rules, has_message, must_send, must_signal, print_count,
+  Event, Outcome, Spooler, follows_rules, has_message, must_send, must_signal, print_count,
 }
 
 // No message with that number has been sent.

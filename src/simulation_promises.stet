@@ -28,7 +28,6 @@ pub proof fn held_job_on_paper_finishes(
   spec kind = Kind.query(:after_releases(node.release_count(job)))
   prove carries(sent_since(start, ticked), :about(kind, job))
 
-  prove spooler_of(ticked, name).is_up and spooler_of(ticked, name).jobs.state(job) == :held
   answered_query_finishes_job(ticked, asked, end, name, job, query)
 }
 
@@ -56,8 +55,6 @@ pub proof fn granted_job_on_paper_finishes(
 
   prove start.network.get(beat - 1) == Envelope { from: :a, to: :b, message: :beat }
   prove carries(sent_since(start, heard), :about(:query(:on_beat), job))
-
-  prove heard.b.is_up and heard.b.jobs.state(job) == :granted
 
   answered_query_finishes_job(heard, asked, end, :b, job, query)
 }
